@@ -1,0 +1,35 @@
+import keys
+import server/scenarios { anonymous }
+import ./helpers { admin, test_keys, with_server, with_token }
+
+with scenarios, Keys, keys.KeyChecks = test_keys()
+
+test "only officers add accounts and hand out tokens" {
+  with_server(() => {
+    (olga, max) = (helpers.add_account("olga", "officer"), helpers.add_account("max", "committee"))
+    expect olga.client.get("/accounts").int_at("items.size") == 3
+    expect max.client.get("/accounts").status() == 403
+    expect max.client.post("/accounts", `{"name":"eve","role":"officer"}`).status() == 403
+    expect max.client.post("/accounts/{olga.id}/token", "").status() == 403
+    expect anonymous().get("/accounts").status() == 401
+    expect with_token("eve", "a token that was never issued").get("/accounts").status() == 401
+  })
+}
+
+test "a new token ends the last one" {
+  with_server(() => {
+    olga = helpers.add_account("olga", "officer")
+    token = admin().post("/accounts/{olga.id}/token", "").text_at("token")
+    expect olga.client.get("/accounts").status() == 401
+    expect with_token("olga", token).get("/accounts").status() == 200
+    expect admin().post("/accounts/99/token", "").status() == 404
+    expect admin().post("/accounts/1/token", "").text_at("code") == "admin_token"
+  })
+}
+
+test "an account needs a name, and isn't a student's" {
+  with_server(() => {
+    expect admin().post("/accounts", `{"name":" ","role":"officer"}`).status() == 400
+    expect admin().post("/accounts", `{"name":"ann","role":"student"}`).status() == 400
+  })
+}
