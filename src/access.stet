@@ -6,6 +6,7 @@ import keys
 import sql { Row }
 import server/auth
 import server/http
+import server/row_ids
 import server/tables
 
 // ## Callers
@@ -51,3 +52,14 @@ Accounts is tables.Shared {
 }
 
 pub fn accounts(_: Officer) -> Table<Accounts> { Accounts.rows() }
+
+pub type Funds {}
+Funds is tables.Shared { name = "fund" }
+
+// A change that replies with a row's text needs the row's `Id`, which a line like this allows.
+pub Funds is row_ids.Table {
+  Key = Int
+  fn column() -> row_ids.Column { Funds.whole().ids_in("id") }
+}
+
+pub fn funds(_: Officer) -> Table<Funds> { Funds.rows() }

@@ -21,5 +21,17 @@ pub Migrations is db.Schema {
         insert into account (name, role) values ('admin', 'officer')
         """,
     ),
+    db.step(
+      "create_fund",
+      """
+        create table fund (
+          id bigserial primary key,
+          name text not null,
+          donated numeric(13, 2) not null check (donated >= 0),
+          majors text[] not null,
+          counties text[] not null,
+          min_gpa numeric(3, 2))
+        """,
+    ),
   ]
 }

@@ -33,3 +33,8 @@ pub fn add_account(name: Str, role: Str) -> Person {
   body = json.object().put("name", name).put("role", role).finish()
   signed_in(name, admin().post("/accounts", body).int_at("id"))
 }
+
+pub fn add_fund(donated: Str, restrictions: Str = "\{}") -> Int {
+  body = "\{\"name\":\"Alumni Fund\",\"donated\":{donated},\"restrictions\":{restrictions}}"
+  admin().post("/funds", body).int_at("id")
+}

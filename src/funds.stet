@@ -1,0 +1,55 @@
+// Officers record each donated fund, and its donor's restrictions.
+import error
+import json { Json }
+import sql { Row }
+import server/db { Page, Tx }
+import server/http { Created }
+import server/row
+import server/row_ids { Id }
+import server/verbs { Verbs }
+import ./access { Funds, Officer }
+import ./inputs { Name, Paging }
+import ./money { Amount, Usd }
+import ./restrictions { Restrictions }
+
+pub fn add_routes(edit router: http.Router<Text>) {
+  router.read("GET /funds", list_funds)
+  router.query("GET /funds/:id", find_fund)
+  router.change("POST /funds", add_fund)
+  router.change("PATCH /funds/:id", change_fund)
+}
+
+data Fund is Json, Row { id: Id<Funds>, name: Text, donated: Usd, restrictions: Restrictions }
+Fund is row_ids.Searchable { skip restrictions }
+
+fn list_funds(officer: Officer, paging: Paging) -> Page<Fund> {
+  db.page<Fund>(access.funds(officer), "id", paging.page())
+}
+
+fn find_fund(officer: Officer, edit tx: Tx, id: Int) -> Fund {
+  error.found(tx.find<Fund>(access.funds(officer), id))
+}
+
+// `restrictions` has no default, so that a fund is never opened to everyone by an omission.
+data Terms is Json, Row { name: Name, donated: Amount, restrictions: Restrictions }
+
+fn add_fund(officer: Officer, edit tx: Tx, terms: Terms) -> Created<Fund> {
+  asked = terms.restrictions.as_stored()
+  id = row.required(tx.execute_one<Int>("""
+    insert into {access.funds(officer)} (name, donated, majors, counties, min_gpa)
+    values ({terms.name}, {terms.donated}, {asked.majors}::text[], {asked.counties}::text[],
+      {asked.min_gpa})
+    returning id
+    """))
+  Created(find_fund(officer, edit tx, id))
+}
+
+data StoredTerms is Row { id: Int, terms: Terms }
+
+fn change_fund(officer: Officer, edit tx: Tx, id: Int, patch: http.Patch<Terms>) -> Fund {
+  before = error.found(tx.find_for_update<StoredTerms>(access.funds(officer), id))
+  var terms = patch.applied_to(before.terms)
+  terms.restrictions = terms.restrictions.as_stored()
+  tx.save(access.funds(officer), before, StoredTerms { id, terms })
+  find_fund(officer, edit tx, id)
+}

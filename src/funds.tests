@@ -1,0 +1,37 @@
+import keys
+import server/scenarios
+import ./helpers { admin, test_keys, with_server }
+
+with scenarios, Keys, keys.KeyChecks = test_keys()
+
+test "an officer records a fund, and corrects part of it" {
+  with_server(() => {
+    id = helpers.add_fund("1000.50", `{"majors":[" Nursing"],"min_gpa":3}`)
+    expect admin().get("/funds/{id}").json_at("donated") == "1000.50"
+    expect admin().get("/funds").text_at("items.0.restrictions.majors.0") == "nursing"
+
+    changed = admin().patch("/funds/{id}", `{"donated":2000,"restrictions":{"counties":["KERN"]}}`)
+    expect changed.json_at("donated") == "2000.00"
+    expect changed.json_at("restrictions")
+      == `{"majors":["nursing"],"counties":["kern"],"min_gpa":3.00}`
+    expect admin().patch("/funds/99", "\{}").status() == 404
+  })
+}
+
+test "a fund with a bad amount or unclear restrictions is refused" {
+  with_server(() => {
+    for body in [
+      `{"name":"a","donated":-1,"restrictions":{}}`,
+      `{"name":"a","donated":0.001,"restrictions":{}}`,
+      `{"name":"a","donated":10000000000.01,"restrictions":{}}`,
+      `{"name":"a","donated":1}`,
+      `{"name":"a","donated":1,"restrictions":{"major":"art"}}`,
+      `{"name":"a","donated":1,"restrictions":{"majors":[" "]}}`,
+      `{"name":"a","donated":1,"restrictions":{"min_gpa":5.01}}`,
+    ] {
+      expect admin().post("/funds", body).status() == 400
+    }
+
+    expect admin().get("/funds").int_at("items.size") == 0
+  })
+}
