@@ -1,6 +1,7 @@
 // Who is calling, and which rows they may reach. A statement takes each table from one of these
 // functions, so a handler can't reach rows that its caller may not.
 
+import error
 import json { Json }
 import keys
 import sql { Row }
@@ -8,6 +9,7 @@ import server/auth
 import server/http
 import server/row_ids
 import server/tables
+import server/verbs
 
 // ## Callers
 
@@ -17,6 +19,20 @@ pub Role is Json
 pub Role is Row
 
 pub type Officer = http.Staff<Text>
+
+// Anyone who is signed in. Their role decides which rows they see.
+pub check User { id: Int, role: Role }
+
+pub User is verbs.Caller<Text> {
+  checks = []
+  fn admit(take by: http.SignedIn<Text>, _: (), edit _tx: verbs.NoDatabase) -> User {
+    User { id: account_id(by), role: Role.all[by.role] }
+  }
+}
+
+fn account_id(caller: http.SignedIn<Text>) -> Int {
+  caller.id.to_int() else panic("sign_in names each caller by their account's id")
+}
 
 // The first officer, whom the first migration adds.
 pub const admin_id = 1
@@ -63,3 +79,26 @@ pub Funds is row_ids.Table {
 }
 
 pub fn funds(_: Officer) -> Table<Funds> { Funds.rows() }
+
+pub type Students {}
+
+Students is tables.Shared {
+  name = "student"
+  fixed = ["id"]
+}
+
+pub Students is row_ids.Table {
+  Key = Int
+  fn column() -> row_ids.Column { Students.whole().ids_in("id") }
+}
+
+pub fn students(_: Officer) -> Table<Students> { Students.rows() }
+
+// The committee scores on merit, so it doesn't see anyone's finances.
+pub fn students_seen_by(user: User) -> sql.Rows<Students> {
+  match user.role {
+    :officer => Students.rows().read_only()
+    :student => Students.rows().where("id = {user.id}").read_only()
+    :committee => fail error.forbidden()
+  }
+}

@@ -33,5 +33,20 @@ pub Migrations is db.Schema {
           min_gpa numeric(3, 2))
         """,
     ),
+    db.step(
+      "create_student",
+      """
+        create table student (
+          id bigint primary key references account,
+          name text not null,
+          major text not null,
+          county text not null,
+          gpa numeric(3, 2),
+          cost_of_attendance numeric(13, 2) not null check (cost_of_attendance >= 0),
+          other_aid numeric(13, 2) not null check (other_aid >= 0),
+          need_cap numeric(13, 2) not null
+            generated always as (greatest(cost_of_attendance - other_aid, 0)) stored)
+        """,
+    ),
   ]
 }

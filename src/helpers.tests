@@ -38,3 +38,18 @@ pub fn add_fund(donated: Str, restrictions: Str = "\{}") -> Int {
   body = "\{\"name\":\"Alumni Fund\",\"donated\":{donated},\"restrictions\":{restrictions}}"
   admin().post("/funds", body).int_at("id")
 }
+
+pub fn enroll(
+  name: Str,
+  cost: Str = "1000",
+  other_aid: Str = "0",
+  major: Str = "art",
+  county: Str = "kern",
+  gpa: Str = "null",
+) -> Person {
+  body = """
+    \{"name":"{name}","major":"{major}","county":"{county}","gpa":{gpa},
+    "cost_of_attendance":{cost},"other_aid":{other_aid}}
+    """
+  signed_in(name, admin().post("/students", body).int_at("id"))
+}

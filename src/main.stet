@@ -12,10 +12,12 @@ import ./access { Role }
 import ./accounts
 import ./database
 import ./funds
+import ./students
 
 fn add_routes(edit router: http.Router<Text>) {
   accounts.add_routes(edit router)
   funds.add_routes(edit router)
+  students.add_routes(edit router)
   router.health("/healthz", () => true)
 }
 
