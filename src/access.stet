@@ -30,6 +30,16 @@ pub User is verbs.Caller<Text> {
   }
 }
 
+pub check Student { pub readonly id: Int }
+
+pub Student is verbs.Caller<Text> {
+  checks = ["student"]
+  fn admit(take by: http.SignedIn<Text>, _: (), edit _tx: verbs.NoDatabase) -> Student {
+    if by.role != Int(Role.student) { fail error.forbidden() }
+    Student { id: account_id(by) }
+  }
+}
+
 fn account_id(caller: http.SignedIn<Text>) -> Int {
   caller.id.to_int() else panic("sign_in names each caller by their account's id")
 }
@@ -94,11 +104,41 @@ pub Students is row_ids.Table {
 
 pub fn students(_: Officer) -> Table<Students> { Students.rows() }
 
+pub data ApplicantName is Row { id: Int, name: Text, major: Text }
+
+// The part of a student's record that's shown with their application.
+pub fn applicant_names() -> sql.Rows<ApplicantName> {
+  "select id, name, major from {Students.rows()}"
+}
+
 // The committee scores on merit, so it doesn't see anyone's finances.
 pub fn students_seen_by(user: User) -> sql.Rows<Students> {
   match user.role {
     :officer => Students.rows().read_only()
     :student => Students.rows().where("id = {user.id}").read_only()
     :committee => fail error.forbidden()
+  }
+}
+
+pub type Applications {}
+
+Applications is tables.Shared {
+  name = "application"
+  fixed = ["student_id"]
+}
+
+pub Applications is row_ids.Table {
+  Key = Int
+  fn column() -> row_ids.Column { Applications.whole().ids_in("id") }
+}
+
+pub fn own_application(student: Student) -> Table<Applications> {
+  Applications.rows().restrict_to("student_id = {student.id}")
+}
+
+pub fn applications_seen_by(user: User) -> sql.Rows<Applications> {
+  match user.role {
+    :officer | :committee => Applications.rows().read_only()
+    :student => Applications.rows().where("student_id = {user.id}").read_only()
   }
 }

@@ -48,5 +48,14 @@ pub Migrations is db.Schema {
             generated always as (greatest(cost_of_attendance - other_aid, 0)) stored)
         """,
     ),
+    db.step(
+      "create_application",
+      """
+        create table application (
+          id bigserial primary key,
+          student_id bigint not null unique references student,
+          statement text not null)
+        """,
+    ),
   ]
 }

@@ -1,0 +1,41 @@
+// A student applies once, and is then considered for every fund.
+import error
+import json { Json }
+import sql { Row }
+import server/db { Page, Tx }
+import server/http { Created }
+import server/row_ids { Id }
+import server/verbs { Verbs }
+import ./access { Applications, Student, User }
+import ./inputs { Paging }
+
+pub fn add_routes(edit router: http.Router<Text>) {
+  router.read("GET /applications", list_applications)
+  router.change("POST /applications", apply)
+}
+
+data Listed is Json, Row { id: Int, student_id: Int, name: Text, major: Text, statement: Text }
+
+fn list_applications(user: User, paging: Paging) -> Page<Listed> {
+  rows: sql.Rows<Listed> = """
+    select application.id, application.student_id, applicant.name, applicant.major,
+      application.statement
+    from {access.applications_seen_by(user)}
+    join {access.applicant_names()} applicant on applicant.id = application.student_id
+    """
+  db.page<Listed>(rows, "id", paging.page())
+}
+
+type Statement = Text where it.char_count() <= 10_000
+
+data NewApplication is Json { statement: Statement = "" }
+data Application is Json, Row { id: Id<Applications>, student_id: Int, statement: Text }
+
+fn apply(student: Student, edit tx: Tx, new: NewApplication) -> Created<Application> {
+  added = tx.execute_one<Application>("""
+    insert into {access.own_application(student)} (student_id, statement)
+    values ({student.id}, {new.statement})
+    on conflict (student_id) do nothing returning *
+    """)
+  Created(added else fail error.conflict("You have already applied.", code: "already_applied"))
+}
