@@ -40,6 +40,17 @@ pub Student is verbs.Caller<Text> {
   }
 }
 
+// A member of the committee. An officer isn't one, so those who award money don't also score.
+pub check Member { pub readonly id: Int }
+
+pub Member is verbs.Caller<Text> {
+  checks = ["committee"]
+  fn admit(take by: http.SignedIn<Text>, _: (), edit _tx: verbs.NoDatabase) -> Member {
+    if by.role != Int(Role.committee) { fail error.forbidden() }
+    Member { id: account_id(by) }
+  }
+}
+
 fn account_id(caller: http.SignedIn<Text>) -> Int {
   caller.id.to_int() else panic("sign_in names each caller by their account's id")
 }
@@ -132,6 +143,12 @@ pub Applications is row_ids.Table {
   fn column() -> row_ids.Column { Applications.whole().ids_in("id") }
 }
 
+pub fn applications(_: Officer) -> sql.Rows<Applications> { Applications.rows().read_only() }
+
+pub fn applications_to_score(_: Member) -> sql.Rows<Applications> {
+  Applications.rows().read_only()
+}
+
 pub fn own_application(student: Student) -> Table<Applications> {
   Applications.rows().restrict_to("student_id = {student.id}")
 }
@@ -140,5 +157,26 @@ pub fn applications_seen_by(user: User) -> sql.Rows<Applications> {
   match user.role {
     :officer | :committee => Applications.rows().read_only()
     :student => Applications.rows().where("student_id = {user.id}").read_only()
+  }
+}
+
+pub type Scores {}
+
+Scores is tables.Shared {
+  name = "score"
+  fixed = ["student_id", "member_id"]
+}
+
+pub fn own_scores(member: Member) -> Table<Scores> {
+  Scores.rows().restrict_to("member_id = {member.id}")
+}
+
+pub fn counted_scores(_: Officer) -> sql.Rows<Scores> { Scores.rows().read_only() }
+
+pub fn scores_seen_by(user: User) -> sql.Rows<Scores> {
+  match user.role {
+    :officer => Scores.rows().read_only()
+    :committee => Scores.rows().where("member_id = {user.id}").read_only()
+    :student => fail error.forbidden()
   }
 }

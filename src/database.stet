@@ -57,5 +57,16 @@ pub Migrations is db.Schema {
           statement text not null)
         """,
     ),
+    db.step(
+      "create_score",
+      """
+        create table score (
+          student_id bigint not null references application (student_id),
+          member_id bigint not null references account,
+          points int not null check (points between 0 and 100),
+          primary key (student_id, member_id));
+        create index score_by_member on score (member_id)
+        """,
+    ),
   ]
 }

@@ -3,7 +3,7 @@
 import json
 import keys { FakeKeys }
 import server/db { Schema }
-import server/scenarios { TestClient, as_user }
+import server/scenarios { Reply, TestClient, as_user }
 import server/test_db
 import ./database
 import ./main
@@ -52,4 +52,11 @@ pub fn enroll(
     "cost_of_attendance":{cost},"other_aid":{other_aid}}
     """
   signed_in(name, admin().post("/students", body).int_at("id"))
+}
+
+// Returns the application's id.
+pub fn Person.apply(self) -> Int { @client.post("/applications", "\{}").int_at("id") }
+
+pub fn Person.score(self, application_id: Int, points: Int) -> Reply {
+  @client.put("/applications/{application_id}/score", json.object().put("points", points).finish())
 }

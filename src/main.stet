@@ -13,6 +13,7 @@ import ./accounts
 import ./applications
 import ./database
 import ./funds
+import ./scores
 import ./students
 
 fn add_routes(edit router: http.Router<Text>) {
@@ -20,6 +21,7 @@ fn add_routes(edit router: http.Router<Text>) {
   funds.add_routes(edit router)
   students.add_routes(edit router)
   applications.add_routes(edit router)
+  scores.add_routes(edit router)
   router.health("/healthz", () => true)
 }
 

@@ -1,0 +1,71 @@
+// Committee members score applications, and officers read the ranking that results.
+import error
+import json { Json }
+import sql { Row }
+import server/db { Page, Tx }
+import server/http
+import server/verbs { Verbs }
+import ./access { Member, Officer, User }
+import ./inputs { Paging }
+
+pub fn add_routes(edit router: http.Router<Text>) {
+  router.read("GET /scores", list_scores)
+  router.change("PUT /applications/:id/score", set_score)
+  router.read("GET /ranking", list_ranking)
+}
+
+data Score is Json, Row { application_id: Int, member_id: Int, points: Int }
+
+fn list_scores(user: User, paging: Paging) -> Page<Score> {
+  rows: sql.Rows<Score> = """
+    select application.id as application_id, score.member_id, score.points
+    from {access.scores_seen_by(user)}
+    join {access.applications_seen_by(user)} on application.student_id = score.student_id
+    """
+  db.page<Score>(rows, "application_id, member_id", paging.page())
+}
+
+type Points = Int where 0 <= it <= 100
+
+data NewScore is Json { points: Points }
+
+// A member's new score replaces their last one.
+fn set_score(member: Member, edit tx: Tx, id: Int, new: NewScore) -> Score {
+  student_id = error.found(
+    tx.one<Int>("select student_id from {access.applications_to_score(member)} where id = {id}")
+  )
+  tx.execute("""
+    insert into {access.own_scores(member)} (student_id, member_id, points)
+    values ({student_id}, {member.id}, {new.points})
+    on conflict (student_id, member_id) do update set points = excluded.points
+    """)
+  Score { application_id: id, member_id: member.id, points: new.points }
+}
+
+// The mean of an applicant's scores, rounded for display.
+type Mean = Decimal(4)
+
+pub data Standing is Json, Row {
+  place: Int,
+  application_id: Int,
+  student_id: Int,
+  score: Mean,
+  scored_by: Int,
+}
+
+// Has a row for each applicant who has been scored. Of two with the same mean, the one who applied
+// first has the better place.
+pub fn standings(officer: Officer) -> sql.Rows<Standing> {
+  """
+    select row_number() over (order by avg(score.points) desc, application.id) as place,
+      application.id as application_id, application.student_id,
+      round(avg(score.points), 4) as score, count(*) as scored_by
+    from {access.applications(officer)}
+    join {access.counted_scores(officer)} on score.student_id = application.student_id
+    group by application.id, application.student_id
+    """
+}
+
+fn list_ranking(officer: Officer, paging: Paging) -> Page<Standing> {
+  db.page<Standing>(standings(officer), "place", paging.page())
+}

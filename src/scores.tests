@@ -1,0 +1,48 @@
+import keys
+import server/scenarios
+import ./helpers { add_account, admin, enroll, test_keys, with_server }
+
+with scenarios, Keys, keys.KeyChecks = test_keys()
+
+test "the ranking goes by the mean score, and then by who applied first" {
+  with_server(() => {
+    (max, mia) = (add_account("max", "committee"), add_account("mia", "committee"))
+    (ann, bo, cy) = (enroll("ann"), enroll("bo"), enroll("cy"))
+    (bo_id, ann_id, cy_id) = (bo.apply(), ann.apply(), cy.apply())
+    _ = enroll("unscored").apply()
+    _ = [max.score(ann_id, 90), mia.score(ann_id, 70), max.score(bo_id, 80), mia.score(cy_id, 81)]
+
+    var page = admin().get("/ranking?limit=1")
+    for student in [cy, bo, ann] {
+      expect page.int_at("items.0.student_id") == student.id
+      if student.id != ann.id {
+        page = admin().get("/ranking?limit=1&after={page.text_at("next")}")
+      }
+    }
+
+    expect page.json_at("items.0.score") == "80.0000" and page.int_at("items.0.scored_by") == 2
+    expect admin().get("/ranking").int_at("items.size") == 3
+  })
+}
+
+test "a member's new score replaces their last, and other members don't see it" {
+  with_server(() => {
+    (max, id) = (add_account("max", "committee"), enroll("ann").apply())
+    expect max.score(id, 0).status() == 200 and max.score(id, 100).status() == 200
+    expect max.score(id, 101).status() == 400 and max.score(id, -1).status() == 400
+    expect max.score(99, 50).status() == 404
+    expect admin().get("/ranking").json_at("items.0.score") == "100.0000"
+    expect max.client.get("/scores").int_at("items.0.points") == 100
+    expect add_account("mia", "committee").client.get("/scores").int_at("items.size") == 0
+  })
+}
+
+test "only the committee scores, and students see no scores" {
+  with_server(() => {
+    ann = enroll("ann")
+    id = ann.apply()
+    expect ann.score(id, 100).status() == 403
+    expect add_account("olga", "officer").score(id, 100).status() == 403
+    expect ann.client.get("/scores").status() == 403 and ann.client.get("/ranking").status() == 403
+  })
+}
