@@ -171,12 +171,37 @@ pub fn own_scores(member: Member) -> Table<Scores> {
   Scores.rows().restrict_to("member_id = {member.id}")
 }
 
-pub fn counted_scores(_: Officer) -> sql.Rows<Scores> { Scores.rows().read_only() }
+// A score stays on record once its member has declared a conflict, but it no longer counts.
+pub fn counted_scores(_: Officer) -> sql.Rows<Scores> {
+  Scores.rows().read_only().where("""
+    not exists (select 1 from {Conflicts.rows()}
+      where conflict.student_id = score.student_id and conflict.member_id = score.member_id)
+    """)
+}
 
 pub fn scores_seen_by(user: User) -> sql.Rows<Scores> {
   match user.role {
     :officer => Scores.rows().read_only()
     :committee => Scores.rows().where("member_id = {user.id}").read_only()
+    :student => fail error.forbidden()
+  }
+}
+
+pub type Conflicts {}
+
+Conflicts is tables.Shared {
+  name = "conflict"
+  fixed = ["student_id", "member_id"]
+}
+
+pub fn own_conflicts(member: Member) -> Table<Conflicts> {
+  Conflicts.rows().restrict_to("member_id = {member.id}")
+}
+
+pub fn conflicts_seen_by(user: User) -> sql.Rows<Conflicts> {
+  match user.role {
+    :officer => Conflicts.rows().read_only()
+    :committee => Conflicts.rows().where("member_id = {user.id}").read_only()
     :student => fail error.forbidden()
   }
 }

@@ -1,6 +1,12 @@
 // The tables, and the rules that the database keeps whichever route writes to them.
 import server/db
+import server/db_rules
 import server/idempotency_sql
+
+const has_no_conflict: Literal = """
+  not exists (select 1 from conflict
+    where conflict.student_id = new.student_id and conflict.member_id = new.member_id)
+  """
 
 pub type Migrations {}
 
@@ -68,5 +74,17 @@ pub Migrations is db.Schema {
         create index score_by_member on score (member_id)
         """,
     ),
+    db.step(
+      "create_conflict",
+      """
+        create table conflict (
+          student_id bigint not null references student,
+          member_id bigint not null references account,
+          primary key (student_id, member_id));
+        create index conflict_by_member on conflict (member_id)
+        """,
+    ),
+    db_rules.on_insert("new_score_has_no_conflict", "score", has_no_conflict),
+    db_rules.on_update("changed_score_has_no_conflict", "score", has_no_conflict),
   ]
 }

@@ -2,7 +2,8 @@
 // network and clock.
 import json
 import keys { FakeKeys }
-import server/db { Schema }
+import sql
+import server/db { Db, Schema }
 import server/scenarios { Reply, TestClient, as_user }
 import server/test_db
 import ./database
@@ -59,4 +60,17 @@ pub fn Person.apply(self) -> Int { @client.post("/applications", "\{}").int_at("
 
 pub fn Person.score(self, application_id: Int, points: Int) -> Reply {
   @client.put("/applications/{application_id}/score", json.object().put("points", points).finish())
+}
+
+pub fn Person.declare_conflict(self, student: Person) -> Reply {
+  @client.put("/students/{student.id}/conflict", "")
+}
+
+// Sends a write straight to the database, as a faulty route might. Returns why it was refused.
+pub fn refusal_of(statement: sql.Statement) -> Text {
+  with db.Pool = db.new_pool(), Db = test_db.of_scene() {
+    db.transaction(tx => tx.execute(statement)) catch e { return "{e.detail()}" }
+  }
+
+  "it was saved"
 }

@@ -11,6 +11,7 @@ import server/http
 import ./access { Role }
 import ./accounts
 import ./applications
+import ./conflicts
 import ./database
 import ./funds
 import ./scores
@@ -22,6 +23,7 @@ fn add_routes(edit router: http.Router<Text>) {
   students.add_routes(edit router)
   applications.add_routes(edit router)
   scores.add_routes(edit router)
+  conflicts.add_routes(edit router)
   router.health("/healthz", () => true)
 }
 

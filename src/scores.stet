@@ -6,6 +6,7 @@ import server/db { Page, Tx }
 import server/http
 import server/verbs { Verbs }
 import ./access { Member, Officer, User }
+import ./conflicts
 import ./inputs { Paging }
 
 pub fn add_routes(edit router: http.Router<Text>) {
@@ -14,13 +15,16 @@ pub fn add_routes(edit router: http.Router<Text>) {
   router.read("GET /ranking", list_ranking)
 }
 
-data Score is Json, Row { application_id: Int, member_id: Int, points: Int }
+data Score is Json, Row { application_id: Int, member_id: Int, points: Int, counts: Bool }
 
 fn list_scores(user: User, paging: Paging) -> Page<Score> {
   rows: sql.Rows<Score> = """
-    select application.id as application_id, score.member_id, score.points
+    select application.id as application_id, score.member_id, score.points,
+      conflict.member_id is null as counts
     from {access.scores_seen_by(user)}
     join {access.applications_seen_by(user)} on application.student_id = score.student_id
+    left join {access.conflicts_seen_by(user)}
+      on conflict.student_id = score.student_id and conflict.member_id = score.member_id
     """
   db.page<Score>(rows, "application_id, member_id", paging.page())
 }
@@ -34,12 +38,20 @@ fn set_score(member: Member, edit tx: Tx, id: Int, new: NewScore) -> Score {
   student_id = error.found(
     tx.one<Int>("select student_id from {access.applications_to_score(member)} where id = {id}")
   )
+  if conflicts.is_declared(edit tx, member, student_id) {
+    fail error.new(
+      403,
+      "You have declared a conflict with this applicant.",
+      code: "conflict_of_interest",
+    )
+  }
+
   tx.execute("""
     insert into {access.own_scores(member)} (student_id, member_id, points)
     values ({student_id}, {member.id}, {new.points})
     on conflict (student_id, member_id) do update set points = excluded.points
     """)
-  Score { application_id: id, member_id: member.id, points: new.points }
+  Score { application_id: id, member_id: member.id, points: new.points, counts: true }
 }
 
 // The mean of an applicant's scores, rounded for display.
@@ -53,8 +65,8 @@ pub data Standing is Json, Row {
   scored_by: Int,
 }
 
-// Has a row for each applicant who has been scored. Of two with the same mean, the one who applied
-// first has the better place.
+// Has a row for each applicant who has a score that counts. Of two with the same mean, the one who
+// applied first has the better place.
 pub fn standings(officer: Officer) -> sql.Rows<Standing> {
   """
     select row_number() over (order by avg(score.points) desc, application.id) as place,
