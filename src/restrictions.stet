@@ -25,3 +25,32 @@ pub fn Restrictions.as_stored(self) -> Restrictions {
     min_gpa: @min_gpa,
   }
 }
+
+// What restrictions can ask about a student, with the labels as they're stored.
+pub data Profile { major: Text, county: Text, gpa: Gpa? }
+pub Profile is Row
+
+pub spec fn meets(student: Profile, asked: Restrictions) -> Bool {
+  (asked.majors.size == 0 or any major in asked.majors { major == student.major })
+    and (asked.counties.size == 0 or any county in asked.counties { county == student.county })
+    and match asked.min_gpa {
+      some(least) => student.gpa is some(gpa) and gpa >= least
+      none => true
+    }
+}
+
+pub fn Restrictions.admit(self, student: Profile) -> Bool {
+  claim result == meets(student, self)
+
+  if @min_gpa is some(least) and (student.gpa else return false) < least { return false }
+  allows(@majors, student.major) and allows(@counties, student.county)
+}
+
+fn allows(labels: [Label], label: Str) -> Bool {
+  labels.is_empty() or labels.any(allowed => allowed == label)
+}
+
+// How many of the three restrictions the donor has set.
+pub fn Restrictions.count(self) -> Int {
+  [not @majors.is_empty(), not @counties.is_empty(), @min_gpa is not none].count(is_set => is_set)
+}

@@ -1,0 +1,111 @@
+// Decides who is offered how much, and from which fund. It reads and saves nothing.
+import sql { Row }
+import ./money { Amount, Usd }
+import ./restrictions { Profile, Restrictions, meets }
+
+pub data Fund { id: Int, balance: Amount, restrictions: Restrictions }
+pub Fund is Row
+
+pub data Applicant { id: Int, profile: Profile, unmet_need: Amount, declined_fund_ids: List<Int> }
+pub Applicant is Row
+
+// `applicant` and `fund` are positions in the lists that `allocate` was given.
+pub data Offer { applicant: Size, fund: Size, amount: Usd }
+
+// Restricted money is the hardest to place, so it's spent first. That leaves the open funds for
+// students who qualify for nothing else.
+pub fn in_spending_order(funds: [Fund]) -> List<Fund> {
+  funds.sorted_by(fund => (-fund.restrictions.count(), fund.id))
+}
+
+spec fn may_have(applicant: Applicant, fund: Fund) -> Bool {
+  meets(applicant.profile, fund.restrictions) and not applicant.declined_fund_ids.has(fund.id)
+}
+
+spec fn cents_from(offers: [Offer], fund: Int) -> Int {
+  offers.sum(offer => if offer.fund == fund { offer.amount.units } else { 0 })
+}
+
+spec fn cents_to(offers: [Offer], applicant: Int) -> Int {
+  offers.sum(offer => if offer.applicant == applicant { offer.amount.units } else { 0 })
+}
+
+// Whether all of a fund's money went to the applicants up to and including `last`.
+spec fn is_used_up_by(offers: [Offer], fund: Int, balance: Usd, last: Int) -> Bool {
+  cents_from(offers, fund) == balance.units
+    and every offer in offers { offer.fund != fund or offer.applicant <= last }
+}
+
+// Whether the first `count` applicants each got all that they need, or all that was left for them.
+spec fn are_served(offers: [Offer], ranked: [Applicant], funds: [Fund], count: Int) -> Bool {
+  every a in 0..min(count, ranked.size) {
+    every f in 0..funds.size {
+      if cents_to(offers, a) < ranked[a].unmet_need.units and may_have(ranked[a], funds[f]) {
+        is_used_up_by(offers, f, funds[f].balance, a)
+      }
+    }
+  }
+}
+
+spec fn is_within_need(offers: [Offer], ranked: [Applicant]) -> Bool {
+  every a in 0..ranked.size { cents_to(offers, a) <= ranked[a].unmet_need.units }
+}
+
+spec fn are_left(balances: [Usd], offers: [Offer], funds: [Fund]) -> Bool {
+  balances.size == funds.size and every f in 0..funds.size {
+    balances[f] >= 0 and balances[f].units + cents_from(offers, f) == funds[f].balance.units
+  }
+}
+
+// `ranked` has the best-scored applicant first. Each in turn draws on the funds, in their order,
+// until their need is met or nothing that they may have is left.
+pub fn allocate(ranked: [Applicant], funds: [Fund]) -> List<Offer> {
+  // No offer is empty, breaks a restriction or comes from a fund that the student declined.
+  claim every offer in result {
+    offer.applicant < ranked.size
+      and offer.fund < funds.size
+      and offer.amount > 0
+      and may_have(ranked[offer.applicant], funds[offer.fund])
+  }
+
+  // No fund is overdrawn.
+  claim every f in 0..funds.size { cents_from(result, f) <= funds[f].balance.units }
+
+  // Nobody gets more than they need.
+  claim is_within_need(result, ranked)
+
+  // Nobody is left short while money that they may have stays unspent or goes to a lower place.
+  claim are_served(result, ranked, funds, ranked.size)
+
+  var offers = List<Offer>()
+  var balances: List<Usd> = funds.map(fund => fund.balance)
+  for a, applicant in ranked {
+    invariant are_left(balances, offers, funds)
+    invariant is_within_need(offers, ranked) and are_served(offers, ranked, funds, a)
+    invariant every offer in offers { offer.applicant < a }
+
+    var need: Usd = applicant.unmet_need
+    for f, fund in funds {
+      invariant are_left(balances, offers, funds)
+      invariant is_within_need(offers, ranked) and are_served(offers, ranked, funds, a)
+      invariant every offer in offers { offer.applicant <= a }
+      invariant need >= 0 and need.units + cents_to(offers, a) == applicant.unmet_need.units
+      invariant every g in 0..f {
+        if need > 0 and may_have(applicant, funds[g]) { balances[g] == 0 }
+      }
+
+      amount = min(need, balances[f])
+      if amount > 0 and applicant.may_draw_on(fund) {
+        offers.push(Offer { applicant: a, fund: f, amount })
+        balances[f] -= amount
+        need -= amount
+      }
+    }
+  }
+
+  offers
+}
+
+fn Applicant.may_draw_on(self, fund: Fund) -> Bool {
+  fund.restrictions.admit(@profile) and not @declined_fund_ids.has(fund.id)
+}

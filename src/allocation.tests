@@ -1,0 +1,42 @@
+fn needing(unmet_need: Amount, major: Str = "art", declined: [Int] = []) -> Applicant {
+  profile = Profile { major, county: "kern", gpa: none }
+  Applicant { id: 0, profile, unmet_need, declined_fund_ids: declined }
+}
+
+fn open_fund(id: Int, balance: Amount) -> Fund {
+  Fund { id, balance, restrictions: Restrictions {} }
+}
+
+fn law_fund(id: Int, balance: Amount) -> Fund {
+  Fund { id, balance, restrictions: Restrictions { majors: ["law"] } }
+}
+
+// Each line has an applicant's position, a fund's id and an amount.
+fn offered(ranked: [Applicant], funds: [Fund]) -> List<Text> {
+  ordered = in_spending_order(funds)
+  allocate(ranked, ordered)
+    .map(offer => "{offer.applicant} {ordered[offer.fund].id} {offer.amount}")
+}
+
+test "the first applicant is served in full, from several funds if need be" {
+  expect offered(
+    [needing(150.01), needing(100), needing(5)],
+    [open_fund(1, 100), open_fund(2, 100)],
+  ) == ["0 1 100.00", "0 2 50.01", "1 2 49.99"]
+}
+
+test "restricted money is spent first, and only on those who qualify" {
+  funds = [open_fund(1, 100), law_fund(2, 500)]
+  expect offered([needing(100, "law"), needing(300)], funds) == ["0 2 100.00", "1 1 100.00"]
+}
+
+test "a fund that was declined goes to the next applicant" {
+  expect offered([needing(100, declined: [1]), needing(100)], [open_fund(1, 100), open_fund(2, 30)])
+    == ["0 2 30.00", "1 1 100.00"]
+}
+
+test "with no need or no money, nothing is offered" {
+  expect offered([needing(0)], [open_fund(1, 100)]).is_empty()
+  expect offered([needing(100)], [open_fund(1, 0)]).is_empty()
+  expect offered([], [open_fund(1, 100)]).is_empty() and offered([needing(100)], []).is_empty()
+}
