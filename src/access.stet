@@ -205,3 +205,15 @@ pub fn conflicts_seen_by(user: User) -> sql.Rows<Conflicts> {
     :student => fail error.forbidden()
   }
 }
+
+pub type Awards {}
+
+Awards is tables.Shared {
+  name = "award"
+  fixed = ["student_id", "fund_id", "amount"]
+}
+
+pub fn awards(_: Officer) -> Table<Awards> { Awards.rows() }
+
+// Those that are offered or accepted. An offer holds its money until it's declined or revoked.
+pub fn standing_awards(_: Officer) -> sql.Rows<Awards> { Awards.rows().read_only().where("stands") }

@@ -86,5 +86,20 @@ pub Migrations is db.Schema {
     ),
     db_rules.on_insert("new_score_has_no_conflict", "score", has_no_conflict),
     db_rules.on_update("changed_score_has_no_conflict", "score", has_no_conflict),
+    db.step(
+      "create_award",
+      """
+        create table award (
+          id bigserial primary key,
+          student_id bigint not null references application (student_id),
+          fund_id bigint not null references fund,
+          amount numeric(13, 2) not null check (amount > 0),
+          status text not null default 'offered'
+            check (status in ('offered', 'accepted', 'declined', 'revoked')),
+          stands boolean not null generated always as (status in ('offered', 'accepted')) stored);
+        create index award_by_student on award (student_id);
+        create index award_by_fund on award (fund_id)
+        """,
+    ),
   ]
 }

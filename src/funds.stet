@@ -5,11 +5,11 @@ import sql { Row }
 import server/db { Page, Tx }
 import server/http { Created }
 import server/row
-import server/row_ids { Id }
 import server/verbs { Verbs }
-import ./access { Funds, Officer }
+import ./access { Officer }
 import ./inputs { Name, Paging }
-import ./money { Amount, Usd }
+import ./ledger { Fund }
+import ./money { Amount }
 import ./restrictions { Restrictions }
 
 pub fn add_routes(edit router: http.Router<Text>) {
@@ -19,15 +19,12 @@ pub fn add_routes(edit router: http.Router<Text>) {
   router.change("PATCH /funds/:id", change_fund)
 }
 
-data Fund is Json, Row { id: Id<Funds>, name: Text, donated: Usd, restrictions: Restrictions }
-Fund is row_ids.Searchable { skip restrictions }
-
 fn list_funds(officer: Officer, paging: Paging) -> Page<Fund> {
-  db.page<Fund>(access.funds(officer), "id", paging.page())
+  db.page<Fund>(ledger.funds(officer), "id", paging.page())
 }
 
 fn find_fund(officer: Officer, edit tx: Tx, id: Int) -> Fund {
-  error.found(tx.find<Fund>(access.funds(officer), id))
+  error.found(tx.find<Fund>(ledger.funds(officer), id))
 }
 
 // `restrictions` has no default, so that a fund is never opened to everyone by an omission.

@@ -74,3 +74,16 @@ pub fn refusal_of(statement: sql.Statement) -> Text {
 
   "it was saved"
 }
+
+pub fn run_match() -> Reply { admin().post("/matching", "") }
+
+pub fn balance(fund_id: Int) -> Text { admin().get("/funds/{fund_id}").json_at("balance") }
+
+// Each line has the student's name, the fund's id and the amount of an award that stands.
+pub fn awards() -> List<Text> {
+  test_db.rows("""
+    select name || ' ' || fund_id || ' ' || amount from award join student on student.id = student_id
+    where status in ('offered', 'accepted') order by award.id
+    """)
+    .map(row => row[0] else panic("none of its parts can be null"))
+}

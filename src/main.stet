@@ -14,6 +14,7 @@ import ./applications
 import ./conflicts
 import ./database
 import ./funds
+import ./matching
 import ./scores
 import ./students
 
@@ -24,6 +25,7 @@ fn add_routes(edit router: http.Router<Text>) {
   applications.add_routes(edit router)
   scores.add_routes(edit router)
   conflicts.add_routes(edit router)
+  matching.add_routes(edit router)
   router.health("/healthz", () => true)
 }
 

@@ -1,0 +1,44 @@
+// What's left in each fund, and what each student still needs. Neither is stored. Both are worked
+// out from the awards that stand, so an award that ends gives back exactly its amount, once.
+import json { Json }
+import sql { Row }
+import server/row_ids { Id }
+import ./access { Funds, Officer }
+import ./money { Usd }
+import ./restrictions { Profile, Restrictions }
+
+pub data Fund { id: Id<Funds>, name: Text, donated: Usd, balance: Usd, restrictions: Restrictions }
+pub Fund is Json
+pub Fund is Row
+pub Fund is row_ids.Searchable { skip restrictions }
+
+pub fn funds(officer: Officer) -> sql.Rows<Fund> {
+  """
+    select id, name, donated, majors, counties, min_gpa,
+      donated - (select coalesce(sum(award.amount), 0) from {access.standing_awards(officer)}
+        where award.fund_id = fund.id) as balance
+    from {access.funds(officer)}
+    """
+}
+
+pub data Need {
+  id: Int,
+  name: Text,
+  profile: Profile,
+  unmet_need: Usd,
+  declined_fund_ids: List<Int>,
+}
+
+pub Need is Row
+
+// Has a row for each student.
+pub fn needs(officer: Officer) -> sql.Rows<Need> {
+  """
+    select id, name, major, county, gpa,
+      need_cap - (select coalesce(sum(award.amount), 0) from {access.standing_awards(officer)}
+        where award.student_id = student.id) as unmet_need,
+      array(select award.fund_id from {access.awards(officer)}
+        where award.student_id = student.id and award.status = 'declined') as declined_fund_ids
+    from {access.students(officer)}
+    """
+}

@@ -1,0 +1,46 @@
+// An officer runs matching, which offers the money that's left to those who still need it.
+import json { Json }
+import sql { Row }
+import server/db { Tx }
+import server/http
+import server/row
+import server/verbs { Verbs }
+import ./access { Officer }
+import ./allocation { Applicant, Fund }
+import ./ledger
+import ./money { Usd }
+import ./scores
+
+pub fn add_routes(edit router: http.Router<Text>) { router.change("POST /matching", run_matching) }
+
+// `unscored` is how many applicants were left out because they have no score that counts.
+data Outcome is Json { offers: Int, total: Usd, unscored: Int }
+data NewAward is Row { student_id: Int, fund_id: Int, amount: Usd }
+
+// The transaction is serializable, so the balances and needs that it reads still hold when it
+// commits. If another officer's run gets in first, this one starts again.
+fn run_matching(officer: Officer, edit tx: Tx) -> Outcome {
+  funds = allocation.in_spending_order(tx.all<Fund>("""
+    select fund.* from {ledger.funds(officer)} fund where fund.balance > 0
+    """))
+  ranked = tx.all<Applicant>("""
+    select need.* from {ledger.needs(officer)} need
+    join {scores.standings(officer)} standing on standing.student_id = need.id
+    where need.unmet_need > 0
+    order by standing.place
+    """)
+  unscored = row.required(tx.one<Int>("""
+    select count(*) from {access.applications(officer)}
+    where not exists (select 1 from {access.counted_scores(officer)}
+      where score.student_id = application.student_id)
+    """))
+
+  awards = allocation.allocate(ranked, funds).map(offer => NewAward {
+    student_id: ranked[offer.applicant].id,
+    fund_id: funds[offer.fund].id,
+    amount: offer.amount,
+  })
+
+  _ = tx.insert_all(access.awards(officer), awards)
+  Outcome { offers: awards.size, total: awards.sum(award => award.amount), unscored }
+}
