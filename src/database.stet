@@ -101,5 +101,36 @@ pub Migrations is db.Schema {
         create index award_by_fund on award (fund_id)
         """,
     ),
+    // Matching never breaks these three, but an officer's correction to a fund or a student can.
+    db_rules.always(
+      "fund_is_not_overdrawn",
+      "fund",
+      """
+        donated >= (select coalesce(sum(amount), 0) from award
+          where award.fund_id = fund.id and award.stands)
+        """,
+      message: "The fund would have awarded more than it was given. Revoke an award first.",
+    ),
+    db_rules.always(
+      "student_is_within_cap",
+      "student",
+      """
+        need_cap >= (select coalesce(sum(amount), 0) from award
+          where award.student_id = student.id and award.stands)
+        """,
+      message: "The student's awards would be above their need cap. Revoke an award first.",
+    ),
+    db_rules.always(
+      "award_meets_restrictions",
+      "award",
+      """
+        not stands or exists (select 1 from fund, student
+          where fund.id = award.fund_id and student.id = award.student_id
+            and (cardinality(fund.majors) = 0 or student.major = any(fund.majors))
+            and (cardinality(fund.counties) = 0 or student.county = any(fund.counties))
+            and (fund.min_gpa is null or student.gpa >= fund.min_gpa))
+        """,
+      message: "An award would break its donor's restrictions. Revoke it first.",
+    ),
   ]
 }

@@ -1,0 +1,77 @@
+import keys
+import tasks
+import server/scenarios
+import ./helpers {
+  Person, add_account, add_fund, admin, awards, enroll, refusal_of, run_match, test_keys,
+  with_server,
+}
+
+with scenarios, Keys, keys.KeyChecks = test_keys()
+
+// Ann has a cap of 1000, and is about to be offered all 600 of the fund.
+fn ready_to_match() -> (Person, Int) {
+  ann = enroll("ann", gpa: "3.5")
+  _ = add_account("max", "committee").score(ann.apply(), 50)
+  (ann, add_fund("600", `{"majors":["art"],"counties":["kern"],"min_gpa":3}`))
+}
+
+fn refusal_of_award(student: Person, fund_id: Int, dollars: Int) -> Text {
+  refusal_of(
+    "insert into award (student_id, fund_id, amount) values ({student.id}, {fund_id}, {dollars})"
+  )
+}
+
+test "the database itself refuses an award that breaks a rule" {
+  with_server(() => {
+    (ann, fund) = ready_to_match()
+    _ = run_match()
+    expect refusal_of_award(ann, fund, 1).contains("more than it was given")
+    expect refusal_of_award(ann, add_fund("5000"), 401).contains("need cap")
+    for asked in [`{"majors":["law"]}`, `{"counties":["inyo"]}`, `{"min_gpa":3.51}`] {
+      expect refusal_of_award(ann, add_fund("5000", asked), 1).contains("restrictions")
+    }
+
+    expect refusal_of_award(ann, add_fund("5000"), 400) == "it was saved"
+  })
+}
+
+test "a correction is refused if it would put an award outside the rules" {
+  with_server(() => {
+    (ann, fund) = ready_to_match()
+    _ = run_match()
+    for change in [
+      `{"other_aid":400.01}`,
+      `{"cost_of_attendance":599.99}`,
+      `{"major":"law"}`,
+      `{"county":"inyo"}`,
+      `{"gpa":2.99}`,
+      `{"gpa":null}`,
+    ] {
+      expect admin().patch("/students/{ann.id}", change).status() == 409
+    }
+
+    for change in [`{"donated":599.99}`, `{"restrictions":{"majors":["law"]}}`] {
+      expect admin().patch("/funds/{fund}", change).status() == 409
+    }
+
+    expect admin().patch("/students/{ann.id}", `{"other_aid":400,"gpa":3}`).status() == 200
+    expect admin().patch("/funds/{fund}", `{"restrictions":{"majors":[]}}`).status() == 200
+  })
+}
+
+test "a correction that races matching either comes first or is refused" {
+  with_server(() => {
+    (ann, fund) = ready_to_match()
+    (path, change, amount) = each(
+      ("/students/{ann.id}", `{"other_aid":900}`, "100.00"),
+      ("/funds/{fund}", `{"donated":50}`, "50.00"),
+    )
+    (matched, corrected) = simulate(only: [], () => {
+      tasks.all(() => run_match(), () => admin().patch(path, change))
+    })
+
+    expect matched.status() == 200
+    expect (corrected.status(), awards()) == (200, ["ann {fund} {amount}"])
+      or (corrected.status(), awards()) == (409, ["ann {fund} 600.00"])
+  })
+}
