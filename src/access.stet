@@ -101,6 +101,11 @@ pub Funds is row_ids.Table {
 
 pub fn funds(_: Officer) -> Table<Funds> { Funds.rows() }
 
+pub data FundName is Row { id: Int, name: Text }
+
+// The part of a fund that's shown with its awards.
+pub fn fund_names() -> sql.Rows<FundName> { "select id, name from {Funds.rows()}" }
+
 pub type Students {}
 
 Students is tables.Shared {
@@ -217,3 +222,15 @@ pub fn awards(_: Officer) -> Table<Awards> { Awards.rows() }
 
 // Those that are offered or accepted. An offer holds its money until it's declined or revoked.
 pub fn standing_awards(_: Officer) -> sql.Rows<Awards> { Awards.rows().read_only().where("stands") }
+
+pub fn own_awards(student: Student) -> Table<Awards> {
+  Awards.rows().restrict_to("student_id = {student.id}")
+}
+
+pub fn awards_seen_by(user: User) -> sql.Rows<Awards> {
+  match user.role {
+    :officer => Awards.rows().read_only()
+    :student => Awards.rows().where("student_id = {user.id}").read_only()
+    :committee => fail error.forbidden()
+  }
+}

@@ -132,5 +132,14 @@ pub Migrations is db.Schema {
         """,
       message: "An award would break its donor's restrictions. Revoke it first.",
     ),
+    db_rules.on_update(
+      "award_only_moves_on",
+      "award",
+      """
+        (new.student_id, new.fund_id, new.amount) = (old.student_id, old.fund_id, old.amount)
+          and (old.status = 'offered' or (old.status = 'accepted' and new.status = 'revoked'))
+        """,
+    ),
+    db_rules.on_delete("award_stays_on_record", "award", "false"),
   ]
 }

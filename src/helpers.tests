@@ -66,6 +66,10 @@ pub fn Person.declare_conflict(self, student: Person) -> Reply {
   @client.put("/students/{student.id}/conflict", "")
 }
 
+pub fn Person.answer(self, award_id: Int, verb: Str) -> Reply {
+  @client.post("/awards/{award_id}/{verb}", "")
+}
+
 // Sends a write straight to the database, as a faulty route might. Returns why it was refused.
 pub fn refusal_of(statement: sql.Statement) -> Text {
   with db.Pool = db.new_pool(), Db = test_db.of_scene() {

@@ -11,6 +11,7 @@ import server/http
 import ./access { Role }
 import ./accounts
 import ./applications
+import ./awards
 import ./conflicts
 import ./database
 import ./funds
@@ -26,6 +27,7 @@ fn add_routes(edit router: http.Router<Text>) {
   scores.add_routes(edit router)
   conflicts.add_routes(edit router)
   matching.add_routes(edit router)
+  awards.add_routes(edit router)
   router.health("/healthz", () => true)
 }
 

@@ -1,0 +1,80 @@
+// A student accepts or declines each offer. An officer can revoke an award that stands.
+import error
+import json { Json }
+import sql { Row }
+import server/db { Page, Tx }
+import server/http
+import server/verbs { Verbs }
+import ./access { Awards, Officer, Student, Table, User }
+import ./inputs { Paging }
+import ./money { Usd }
+
+pub fn add_routes(edit router: http.Router<Text>) {
+  router.read("GET /awards", list_awards)
+  router.change("POST /awards/:id/accept", accept)
+  router.change("POST /awards/:id/decline", decline)
+  router.change("POST /awards/:id/revoke", revoke)
+}
+
+type Status = offered | accepted | declined | revoked
+Status is Json
+Status is Row
+
+data Award is Json, Row { id: Int, student_id: Int, fund_id: Int, amount: Usd, status: Status }
+
+data Listed is Json, Row {
+  id: Int,
+  student_id: Int,
+  fund_id: Int,
+  fund_name: Text,
+  amount: Usd,
+  status: Status,
+}
+
+data Filter is http.Query { student_id: Int? = none, fund_id: Int? = none }
+
+fn list_awards(user: User, filter: Filter, paging: Paging) -> Page<Listed> {
+  var rows: sql.Rows<Listed> = """
+    select award.id, award.student_id, award.fund_id, fund.name as fund_name, award.amount,
+      award.status
+    from {access.awards_seen_by(user)} join {access.fund_names()} fund on fund.id = award.fund_id
+    """
+  if filter.student_id is some(id) { rows = rows.where("student_id = {id}") }
+  if filter.fund_id is some(id) { rows = rows.where("fund_id = {id}") }
+  db.page<Listed>(rows, "id", paging.page())
+}
+
+fn accept(student: Student, edit tx: Tx, id: Int) -> Award {
+  set_status(edit tx, access.own_awards(student), id, :accepted)
+}
+
+fn decline(student: Student, edit tx: Tx, id: Int) -> Award {
+  set_status(edit tx, access.own_awards(student), id, :declined)
+}
+
+fn revoke(officer: Officer, edit tx: Tx, id: Int) -> Award {
+  set_status(edit tx, access.awards(officer), id, :revoked)
+}
+
+table may_become(from: Status, to: Status) -> Bool {
+  :offered  | :accepted or :declined or :revoked => true
+  :accepted | :revoked                           => true
+  _         | _                                  => false
+}
+
+// Money that has gone back to its fund may already be someone else's, so it's never taken again.
+claim every to: Status {
+  not may_become(:declined, to) and not may_become(:revoked, to)
+}
+
+// Asking again for the status that an award already has changes nothing, so a retry is safe.
+fn set_status(edit tx: Tx, awards: Table<Awards>, id: Int, status: Status) -> Award {
+  award = error.found(tx.find_for_update<Award>(awards, id))
+  if award.status == status { return award }
+  if not may_become(award.status, status) {
+    fail error.conflict("That award is already {award.status}.", code: "already_{award.status}")
+  }
+
+  tx.must_change("update {awards} set status = {status} where id = {id}")
+  Award { ..award, status }
+}
