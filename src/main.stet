@@ -16,6 +16,7 @@ import ./conflicts
 import ./database
 import ./funds
 import ./matching
+import ./reports
 import ./scores
 import ./students
 
@@ -28,6 +29,7 @@ fn add_routes(edit router: http.Router<Text>) {
   conflicts.add_routes(edit router)
   matching.add_routes(edit router)
   awards.add_routes(edit router)
+  reports.add_routes(edit router)
   router.health("/healthz", () => true)
 }
 

@@ -1,0 +1,55 @@
+// Which funds have money left, and which eligible students still need it.
+import error
+import json { Json }
+import sql { Row }
+import server/db { Page, Tx }
+import server/http
+import server/verbs { Verbs }
+import ./access { Officer }
+import ./inputs { Paging }
+import ./ledger
+import ./money { Usd }
+
+pub fn add_routes(edit router: http.Router<Text>) {
+  router.read("GET /unspent-funds", list_unspent_funds)
+  router.query("GET /funds/:id/eligible-students", list_eligible_students)
+}
+
+fn list_unspent_funds(officer: Officer, paging: Paging) -> Page<ledger.Fund> {
+  db.page<ledger.Fund>(ledger.funds(officer).where("balance > 0"), "id", paging.page())
+}
+
+// `ready` if matching can offer a student this fund's money, and otherwise why it can't.
+type Stage = ready | not_applied | not_scored | declined
+Stage is Json
+Stage is Row
+
+data Eligible is Json, Row { student_id: Int, name: Text, unmet_need: Usd, stage: Stage }
+
+// Those who haven't applied are listed too, since they're who an officer with unspent money is
+// looking for.
+fn list_eligible_students(
+  officer: Officer,
+  edit tx: Tx,
+  id: Int,
+  paging: Paging,
+) -> Page<Eligible> {
+  asked = error.found(tx.find<ledger.Fund>(ledger.funds(officer), id)).restrictions
+  rows: sql.Rows<Eligible> = """
+    select need.id as student_id, need.name, need.unmet_need,
+      case
+        when {id} = any(need.declined_fund_ids) then 'declined'
+        when exists (select 1 from {access.counted_scores(officer)} where score.student_id = need.id)
+          then 'ready'
+        when exists (select 1 from {access.applications(officer)}
+          where application.student_id = need.id) then 'not_scored'
+        else 'not_applied'
+      end as stage
+    from {ledger.needs(officer)} need
+    where need.unmet_need > 0
+      and ({asked.majors.is_empty()} or need.major = any({asked.majors}::text[]))
+      and ({asked.counties.is_empty()} or need.county = any({asked.counties}::text[]))
+      and ({asked.min_gpa is none} or need.gpa >= {asked.min_gpa})
+    """
+  tx.page<Eligible>(rows, "student_id", paging.page())
+}

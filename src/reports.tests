@@ -1,0 +1,54 @@
+import keys
+import server/scenarios
+import ./helpers { add_account, add_fund, admin, enroll, run_match, test_keys, with_server }
+
+with scenarios, Keys, keys.KeyChecks = test_keys()
+
+fn eligible_for(fund_id: Int) -> List<Text> {
+  listed = admin().get("/funds/{fund_id}/eligible-students")
+  List.filled_by(listed.int_at("items.size"), i => {
+    name = listed.text_at("items.{i}.name")
+    "{name} {listed.json_at("items.{i}.unmet_need")} {listed.text_at("items.{i}.stage")}"
+  })
+}
+
+test "officers see which funds have money left" {
+  with_server(() => {
+    (ann, _spent, partly_spent) = (enroll("ann"), add_fund("999.99"), add_fund("50"))
+    _ = [add_account("max", "committee").score(ann.apply(), 50), run_match()]
+
+    listed = admin().get("/unspent-funds")
+    expect listed.int_at("items.size") == 1 and listed.int_at("items.0.id") == partly_spent
+    expect listed.json_at("items.0.balance") == "49.99"
+    expect ann.client.get("/unspent-funds").status() == 403
+  })
+}
+
+test "officers see who qualifies for a fund and still has need" {
+  with_server(() => {
+    max = add_account("max", "committee")
+    fund = add_fund("5000", `{"majors":["art"],"counties":["kern"],"min_gpa":3}`)
+    (met, ann) = (enroll("met", gpa: "3"), enroll("ann", gpa: "3"))
+    _ = [
+      max.score(met.apply(), 90),
+      max.score(ann.apply(), 80),
+      run_match(),
+      ann.answer(2, "decline"),
+    ]
+
+    _ = max.score(enroll("bo", other_aid: "250", gpa: "4").apply(), 70)
+    _ = enroll("cy", gpa: "3").apply()
+    _ = [enroll("di", gpa: "3"), enroll("low", gpa: "2.99"), enroll("new")]
+    _ = [enroll("far", county: "inyo", gpa: "4"), enroll("law", major: "law", gpa: "4")]
+
+    expect eligible_for(fund) == [
+      "ann 1000.00 declined",
+      "bo 750.00 ready",
+      "cy 1000.00 not_scored",
+      "di 1000.00 not_applied",
+    ]
+    expect eligible_for(add_fund("1")).size == 8
+    expect admin().get("/funds/99/eligible-students").status() == 404
+    expect max.client.get("/funds/{fund}/eligible-students").status() == 403
+  })
+}
