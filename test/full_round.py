@@ -1,0 +1,188 @@
+#!/usr/bin/env python3
+"""Runs a whole round through two copies of the built program, which share one database.
+
+Two officers match at once, students answer while they match again, and the books are then checked
+from the API alone. STUDENTS and FUNDS set the size.
+"""
+import collections
+import concurrent.futures
+import decimal
+import http.client
+import json
+import os
+import random
+import secrets
+import subprocess
+import threading
+import time
+
+STUDENTS = int(os.environ.get("STUDENTS", 1000))
+FUNDS = int(os.environ.get("FUNDS", 100))
+PORTS = [int(os.environ["PORT"]), int(os.environ["PORT"]) + 1]
+ADMIN = secrets.token_hex(16)
+MAJORS = [f"major {n}" for n in range(40)]
+COUNTIES = [f"county {n}" for n in range(60)]
+
+chance = random.Random(1)
+local = threading.local()
+
+
+def call(token, method, path, body=None, status=200, copy=0):
+    connections = local.__dict__.setdefault("connections", {})
+    if copy not in connections:
+        connections[copy] = http.client.HTTPConnection("127.0.0.1", PORTS[copy], timeout=300)
+    headers = {"authorization": f"Bearer {token}", "content-type": "application/json"}
+    connections[copy].request(method, path, None if body is None else json.dumps(body), headers)
+    reply = connections[copy].getresponse()
+    text = reply.read()
+    assert reply.status == status, (method, path, reply.status, text)
+    return json.loads(text, parse_float=decimal.Decimal)
+
+
+def in_parallel(work, items):
+    with concurrent.futures.ThreadPoolExecutor(8) as pool:
+        return list(pool.map(work, items))
+
+
+def timed(label, work):
+    began = time.monotonic()
+    result = work()
+    print(f"{label}: {time.monotonic() - began:.2f} s", flush=True)
+    return result
+
+
+def every_row(path):
+    rows, page = [], call(ADMIN, "GET", path)
+    while True:
+        rows += page["items"]
+        if "next" not in page:
+            return rows
+        page = call(ADMIN, "GET", f"{path}?after={page['next']}")
+
+
+def token_of(account):
+    return call(ADMIN, "POST", f"/accounts/{account['id']}/token", status=201)["token"]
+
+
+def add_account(role):
+    return token_of(call(ADMIN, "POST", "/accounts", {"name": role, "role": role}, 201))
+
+
+def random_fund():
+    asked = {"majors": chance.sample(MAJORS, chance.choice([0, 1, 3]))}
+    asked["counties"] = chance.sample(COUNTIES, chance.choice([0, 0, 5]))
+    asked["min_gpa"] = chance.choice([None, 3, 3.5])
+    cents = chance.randrange(1_200_000 * STUDENTS // FUNDS)
+    return {"name": "A fund", "donated": cents / 100, "restrictions": asked}
+
+
+def random_student():
+    return {
+        "name": "A student",
+        "major": chance.choice(MAJORS),
+        "county": chance.choice(COUNTIES),
+        "gpa": chance.randrange(200, 401) / 100,
+        "cost_of_attendance": 20_000,
+        "other_aid": chance.randrange(2_200_000) / 100,
+    }
+
+
+def enroll_and_score(details, member, points):
+    student = call(ADMIN, "POST", "/students", details, 201)
+    token = token_of(student)
+    application = call(token, "POST", "/applications", {}, 201)
+    call(member, "PUT", f"/applications/{application['id']}/score", {"points": points})
+    return student["id"], token
+
+
+def qualifies(student, fund):
+    asked = fund["restrictions"]
+    return (
+        student["major"] in (asked.get("majors") or [student["major"]])
+        and student["county"] in (asked.get("counties") or [student["county"]])
+        and student["gpa"] >= asked.get("min_gpa", 0)
+    )
+
+
+def check_books():
+    funds = {fund["id"]: fund for fund in every_row("/funds")}
+    students = {student["id"]: student for student in every_row("/students")}
+    spent, held, declined = collections.Counter(), collections.Counter(), set()
+    for award in every_row("/awards"):
+        assert qualifies(students[award["student_id"]], funds[award["fund_id"]]), award
+        if award["status"] == "declined":
+            declined.add((award["student_id"], award["fund_id"]))
+        else:
+            spent[award["fund_id"]] += award["amount"]
+            held[award["student_id"]] += award["amount"]
+
+    for id, fund in funds.items():
+        assert 0 <= fund["balance"] == fund["donated"] - spent[id], fund
+    unspent = [fund for fund in funds.values() if fund["balance"] > 0]
+    assert unspent == every_row("/unspent-funds")
+    for id, student in students.items():
+        cap = max(student["cost_of_attendance"] - student["other_aid"], 0)
+        assert held[id] <= cap, student
+        if held[id] < cap:
+            for fund in unspent:
+                assert not qualifies(student, fund) or (id, fund["id"]) in declined, (student, fund)
+
+
+def run_round():
+    officers, member = [ADMIN, add_account("officer")], add_account("committee")
+
+    def match(copy):
+        return call(officers[copy], "POST", "/matching", copy=copy)["offers"]
+
+    for _ in range(FUNDS):
+        call(ADMIN, "POST", "/funds", random_fund(), 201)
+    people = [(random_student(), member, chance.randrange(101)) for _ in range(STUDENTS)]
+    tokens = dict(timed("enroll", lambda: in_parallel(lambda p: enroll_and_score(*p), people)))
+
+    counts = sorted(timed("two runs at once", lambda: in_parallel(match, [0, 1])))
+    print("offers:", counts)
+    assert counts[0] == 0 and counts[1] > STUDENTS // 4, counts
+
+    # Each answer is sent to both copies, and now and then an officer matches again.
+    offers = every_row("/awards")[:1000]
+    steps = []
+    for at, offer in enumerate(offers):
+        path = f"/awards/{offer['id']}/{chance.choice(['accept', 'decline'])}"
+        token = tokens[offer["student_id"]]
+        steps += [lambda t=token, p=path, c=copy: call(t, "POST", p, copy=c) for copy in (0, 1)]
+        if at % 150 == 0:
+            steps.append(lambda copy=at // 150 % 2: match(copy))
+    timed("answers during runs", lambda: in_parallel(lambda step: step(), steps))
+
+    timed("last run", lambda: match(0))
+    timed("ranking", lambda: call(ADMIN, "GET", "/ranking"))
+    timed("eligible students", lambda: call(ADMIN, "GET", "/funds/1/eligible-students"))
+    timed("check", check_books)
+
+
+def wait_until_up(port):
+    for _ in range(600):
+        try:
+            connection = http.client.HTTPConnection("127.0.0.1", port, timeout=5)
+            connection.request("GET", "/healthz")
+            if connection.getresponse().status == 200:
+                return
+        except OSError:
+            pass
+        time.sleep(0.1)
+    raise SystemExit("the server didn't start")
+
+
+servers = []
+try:
+    for port in PORTS:
+        with open(f"server-{port}.log", "w") as log:
+            settings = dict(os.environ, PORT=str(port), ADMIN_TOKEN=ADMIN)
+            servers.append(subprocess.Popen([os.environ["PROGRAM"]], env=settings, stderr=log))
+    for port in PORTS:
+        wait_until_up(port)
+    run_round()
+finally:
+    for server in servers:
+        server.terminate()
+        server.wait()
