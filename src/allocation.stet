@@ -94,6 +94,7 @@ pub fn allocate(ranked: [Applicant], funds: [Fund]) -> List<Offer> {
         if need > 0 and may_have(applicant, funds[g]) { balances[g] == 0 }
       }
 
+      if need == 0 { break }
       amount = min(need, balances[f])
       if amount > 0 and applicant.may_draw_on(fund) {
         offers.push(Offer { applicant: a, fund: f, amount })

@@ -43,7 +43,9 @@ pub fn main() {
     fail config.invalid("ADMIN_TOKEN", "it's under 16 bytes, so it could be guessed")
   }
 
-  http_config = http.Config { max_body: 65_536, staff_role: Int(Role.officer) }
+  // The largest body is a fund with 400 labels, all of whose characters are escaped. A full page of
+  // such funds takes about as much CPU time as the default limit allows.
+  http_config = http.Config { max_body: 512 << 10, cpu: 2s, staff_role: Int(Role.officer) }
 
   // Check the settings first, since a migration can't be undone.
   http_config.validate(host)
@@ -51,6 +53,11 @@ pub fn main() {
   // Transactions behave as if they ran one at a time, across all copies of the server. So what a
   // handler has checked is still true when it commits.
   var opened = db.open_from_settings(db.all_serializable())
+
+  // A matching run sends nothing while it computes. If it keeps losing to students' answers, those
+  // wait while it runs alone. The defaults for both are too short for a large run.
+  opened.idle_transaction_timeout = matching.longest_run
+  opened.max_write_pause = matching.longest_run
   opened.migrate<database.Migrations>()
 
   // Up to four cores serve requests. They share what's created above, and the database's

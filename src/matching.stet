@@ -11,7 +11,14 @@ import ./ledger
 import ./money { Usd }
 import ./scores
 
-pub fn add_routes(edit router: http.Router<Text>) { router.change("POST /matching", run_matching) }
+// A run may compare every applicant with every fund, which takes seconds at a large university.
+pub const longest_run = 60s
+
+pub fn add_routes(edit router: http.Router<Text>) {
+  router.with(http.Options { cpu: longest_run, time_limit: 5m }, group => {
+    group.change("POST /matching", run_matching)
+  })
+}
 
 // `unscored` is how many applicants were left out because they have no score that counts.
 data Outcome is Json { offers: Int, total: Usd, unscored: Int }

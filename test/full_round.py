@@ -6,49 +6,22 @@ from the API alone. STUDENTS and FUNDS set the size.
 """
 import collections
 import concurrent.futures
-import decimal
-import http.client
-import json
 import os
 import random
-import secrets
-import subprocess
-import threading
-import time
+
+from service import ADMIN, add_account, call, timed, token_of, with_two_copies
 
 STUDENTS = int(os.environ.get("STUDENTS", 1000))
 FUNDS = int(os.environ.get("FUNDS", 100))
-PORTS = [int(os.environ["PORT"]), int(os.environ["PORT"]) + 1]
-ADMIN = secrets.token_hex(16)
 MAJORS = [f"major {n}" for n in range(40)]
 COUNTIES = [f"county {n}" for n in range(60)]
 
 chance = random.Random(1)
-local = threading.local()
-
-
-def call(token, method, path, body=None, status=200, copy=0):
-    connections = local.__dict__.setdefault("connections", {})
-    if copy not in connections:
-        connections[copy] = http.client.HTTPConnection("127.0.0.1", PORTS[copy], timeout=300)
-    headers = {"authorization": f"Bearer {token}", "content-type": "application/json"}
-    connections[copy].request(method, path, None if body is None else json.dumps(body), headers)
-    reply = connections[copy].getresponse()
-    text = reply.read()
-    assert reply.status == status, (method, path, reply.status, text)
-    return json.loads(text, parse_float=decimal.Decimal)
 
 
 def in_parallel(work, items):
     with concurrent.futures.ThreadPoolExecutor(8) as pool:
         return list(pool.map(work, items))
-
-
-def timed(label, work):
-    began = time.monotonic()
-    result = work()
-    print(f"{label}: {time.monotonic() - began:.2f} s", flush=True)
-    return result
 
 
 def every_row(path):
@@ -58,14 +31,6 @@ def every_row(path):
         if "next" not in page:
             return rows
         page = call(ADMIN, "GET", f"{path}?after={page['next']}")
-
-
-def token_of(account):
-    return call(ADMIN, "POST", f"/accounts/{account['id']}/token", status=201)["token"]
-
-
-def add_account(role):
-    return token_of(call(ADMIN, "POST", "/accounts", {"name": role, "role": role}, 201))
 
 
 def random_fund():
@@ -160,29 +125,4 @@ def run_round():
     timed("check", check_books)
 
 
-def wait_until_up(port):
-    for _ in range(600):
-        try:
-            connection = http.client.HTTPConnection("127.0.0.1", port, timeout=5)
-            connection.request("GET", "/healthz")
-            if connection.getresponse().status == 200:
-                return
-        except OSError:
-            pass
-        time.sleep(0.1)
-    raise SystemExit("the server didn't start")
-
-
-servers = []
-try:
-    for port in PORTS:
-        with open(f"server-{port}.log", "w") as log:
-            settings = dict(os.environ, PORT=str(port), ADMIN_TOKEN=ADMIN)
-            servers.append(subprocess.Popen([os.environ["PROGRAM"]], env=settings, stderr=log))
-    for port in PORTS:
-        wait_until_up(port)
-    run_round()
-finally:
-    for server in servers:
-        server.terminate()
-        server.wait()
+with_two_copies(run_round)

@@ -1,0 +1,54 @@
+#!/usr/bin/env python3
+"""Sends the largest requests that the limits allow, and matches a large university."""
+import os
+import subprocess
+
+from service import ADMIN, call, timed, token_of, with_two_copies
+
+MOST_MONEY = 10_000_000_000
+WIDE = "\N{GRADUATION CAP}"  # It takes 12 bytes once JSON has escaped it.
+
+
+def send_largest_requests():
+    labels = [f"{n:03}{WIDE * 97}" for n in range(200)]
+    restrictions = {"majors": labels, "counties": labels, "min_gpa": 5}
+    fund = {"name": WIDE * 200, "donated": MOST_MONEY, "restrictions": restrictions}
+    student = {"name": WIDE * 200, "major": labels[-1], "county": labels[-1], "gpa": 5}
+    student |= {"cost_of_attendance": MOST_MONEY, "other_aid": 0}
+    for _ in range(200):
+        call(ADMIN, "POST", "/funds", fund, 201)
+        token = token_of(call(ADMIN, "POST", "/students", student, 201))
+        call(token, "POST", "/applications", {"statement": WIDE * 10_000}, 201)
+
+    call(ADMIN, "PATCH", "/funds/1", fund)
+    for path in ["/funds", "/unspent-funds", "/applications", "/funds/1/eligible-students"]:
+        assert len(timed(path, lambda: call(ADMIN, "GET", path))["items"]) == 200
+
+
+def match_large_university():
+    # The rows go straight into the database, since the API would take minutes. No applicant
+    # qualifies for the 2,000 small funds, so each is compared with all of them.
+    rows = """
+        insert into account (name, role) select 'many', 'student' from generate_series(1, 50000);
+        insert into student select id, name, 'art', 'kern', 3, 10000, 0 from account
+          where name = 'many';
+        insert into application (student_id, statement) select id, '' from student
+          where name = 'many';
+        insert into score select student_id, 1, student_id % 101 from application;
+        insert into fund (name, donated, majors, counties)
+          select 'small', 1000, '{law,war,zoo}', '{}' from generate_series(1, 2000)
+        """
+    subprocess.run(["psql", "-q", os.environ["DATABASE_URL"], "-c", rows], check=True)
+    open_fund = {"name": "open", "donated": 250_000_000, "restrictions": {}}
+    call(ADMIN, "POST", "/funds", open_fund, 201)
+
+    outcome = timed("matching", lambda: call(ADMIN, "POST", "/matching"))
+    assert outcome["total"] == 200 * MOST_MONEY + 250_000_000, outcome
+
+
+def scene():
+    send_largest_requests()
+    match_large_university()
+
+
+with_two_copies(scene)

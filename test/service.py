@@ -1,0 +1,70 @@
+"""Starts the built program, and calls it, for the scripts beside this file."""
+import decimal
+import http.client
+import json
+import os
+import secrets
+import subprocess
+import threading
+import time
+
+PORTS = [int(os.environ["PORT"]), int(os.environ["PORT"]) + 1]
+ADMIN = secrets.token_hex(16)
+
+local = threading.local()
+
+
+def call(token, method, path, body=None, status=200, copy=0):
+    connections = local.__dict__.setdefault("connections", {})
+    if copy not in connections:
+        connections[copy] = http.client.HTTPConnection("127.0.0.1", PORTS[copy], timeout=300)
+    headers = {"authorization": f"Bearer {token}", "content-type": "application/json"}
+    connections[copy].request(method, path, None if body is None else json.dumps(body), headers)
+    reply = connections[copy].getresponse()
+    text = reply.read()
+    assert reply.status == status, (method, path, reply.status, text)
+    return json.loads(text, parse_float=decimal.Decimal)
+
+
+def timed(label, work):
+    began = time.monotonic()
+    result = work()
+    print(f"{label}: {time.monotonic() - began:.2f} s", flush=True)
+    return result
+
+
+def token_of(account):
+    return call(ADMIN, "POST", f"/accounts/{account['id']}/token", status=201)["token"]
+
+
+def add_account(role):
+    return token_of(call(ADMIN, "POST", "/accounts", {"name": role, "role": role}, 201))
+
+
+def wait_until_up(port):
+    for _ in range(600):
+        try:
+            connection = http.client.HTTPConnection("127.0.0.1", port, timeout=5)
+            connection.request("GET", "/healthz")
+            if connection.getresponse().status == 200:
+                return
+        except OSError:
+            pass
+        time.sleep(0.1)
+    raise SystemExit("the server didn't start")
+
+
+def with_two_copies(scene):
+    servers = []
+    try:
+        for port in PORTS:
+            with open(f"server-{port}.log", "w") as log:
+                settings = dict(os.environ, PORT=str(port), ADMIN_TOKEN=ADMIN)
+                servers.append(subprocess.Popen([os.environ["PROGRAM"]], env=settings, stderr=log))
+        for port in PORTS:
+            wait_until_up(port)
+        scene()
+    finally:
+        for server in servers:
+            server.terminate()
+            server.wait()
