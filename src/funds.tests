@@ -35,3 +35,16 @@ test "a fund with a bad amount or unclear restrictions is refused" {
     expect admin().get("/funds").int_at("items.size") == 0
   })
 }
+
+test "only officers see or change funds" {
+  with_server(() => {
+    id = helpers.add_fund("10")
+    for person in [helpers.enroll("ann"), helpers.add_account("max", "committee")] {
+      expect person.client.get("/funds").status() == 403
+      expect person.client.get("/funds/{id}").status() == 403
+      expect person.client.patch("/funds/{id}", `{"donated":99}`).status() == 403
+      expect person.client.post("/funds", `{"name":"a","donated":1,"restrictions":{}}`).status()
+        == 403
+    }
+  })
+}

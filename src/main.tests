@@ -210,8 +210,9 @@ fn set_up_student(name: Str) -> Customer {
   _ = student.answer(first.int_at("items.0.id"), "accept")
 
   // Meet their need again, or the next student's set-up would rightly bring them another offer.
-  _ = admin().patch("/funds/{add_fund("1")}", `{"donated":300}`)
+  _ = add_fund("300")
   _ = run_match()
+  _ = admin().patch("/funds/{add_fund("0")}", `{"name":"Empty","restrictions":{"min_gpa":3}}`)
 
   for list in ["/students", "/applications"] {
     _ = student.client.get("{list}?after={admin().get("{list}?limit=1").text_at("next")}")
