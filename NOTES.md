@@ -26,3 +26,26 @@ The spec is silent on these. Each has the answer that the program gives today.
 6. No applicant is left short while a fund that they could have had goes to someone with a lower
    score in the same run, or stays unspent.
 7. Only a student answers their own awards, and only they and the officers see their finances.
+
+## Other rules
+- An account has one role for good. Officers don't score or answer awards, but they issue every
+  token, so they're trusted not to use other people's.
+- The admin's token is only ever the `ADMIN_TOKEN` setting.
+- A student whose other aid is above their cost has a cap of zero.
+- A student has to meet every restriction that a fund has. An empty list restricts nothing, and a
+  student with no GPA doesn't meet a minimum.
+- Majors and counties are compared, stored and shown in lower case, with no spaces at either end.
+- Applicants rank by the mean of their counted scores. A tie goes to whoever applied first.
+- A member's new score replaces their last. Members don't see each other's scores or conflicts, and
+  students see none.
+- A conflict can be declared before the student applies, and can't be taken back.
+- Matching spends the funds with the most kinds of restriction first, and then the oldest. It gives
+  partial awards, and doesn't rearrange earlier ones to fit more students in.
+- An offer holds its money, and counts toward the cap, until it's declined or revoked. It never
+  expires, and a later run doesn't take it back for a better-scored applicant.
+- Money that comes back is only offered again when an officer next runs matching. A revoked award's
+  student is considered again, for the same fund too.
+- A student's answer is final. Sending the same one again succeeds and changes nothing, and the
+  other one gets 409.
+- An amount is at most $10 billion, and a GPA at most 5. A name has up to 200 characters, a major or
+  county 100, and a statement 10,000. A fund lists up to 200 majors and 200 counties.
