@@ -54,9 +54,8 @@ pub fn main() {
   // handler has checked is still true when it commits.
   var opened = db.open_from_settings(db.all_serializable())
 
-  // A matching run sends nothing while it computes. If it keeps losing to students' answers, those
-  // wait while it runs alone. The defaults for both are too short for a large run.
-  opened.idle_transaction_timeout = matching.longest_run
+  // If a matching run keeps losing to students' answers, those wait while it runs alone. By
+  // default, a large run would be too slow to get that turn.
   opened.max_write_pause = matching.longest_run
   opened.migrate<database.Migrations>()
 

@@ -190,6 +190,18 @@ test "whatever fails during matching and declining, retries leave exact balances
   })
 }
 
+// The lost run's transaction holds its key until the database ends it, which has to be soon.
+test "a run whose connection goes silent can be retried" {
+  with_server(() => {
+    _ = add_account("max", "committee").score(enroll("ann").apply(), 90)
+    fund = add_fund("1500")
+    officer = admin().with_header("idempotency-key", "first run")
+    _ = simulate(replay: "stalled(sql_request, 3)", () => officer.post("/matching", ""))
+    expect officer.post("/matching", "").status() == 200
+    expect awards() == ["ann {fund} 1000.00"]
+  })
+}
+
 fn offer_to(student: Person) -> Int {
   first = test_db.rows("select id from award where student_id = {student.id}")[0][0]
   first?.to_int() else panic("an id is a number")

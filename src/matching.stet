@@ -42,6 +42,7 @@ fn run_matching(officer: Officer, edit tx: Tx) -> Outcome {
       where score.student_id = application.student_id)
     """))
 
+  allow_time_to_compute(edit tx, ranked, funds)
   awards = allocation.allocate(ranked, funds).map(offer => NewAward {
     student_id: ranked[offer.applicant].id,
     fund_id: funds[offer.fund].id,
@@ -50,4 +51,20 @@ fn run_matching(officer: Officer, edit tx: Tx) -> Outcome {
 
   _ = tx.insert_all(access.awards(officer), awards)
   Outcome { offers: awards.size, total: awards.sum(award => award.amount), unscored }
+}
+
+// About a tenth of a second's work.
+const many_comparisons = 10_000_000
+
+// The database ends a transaction that's silent for 3 s, so that a lost connection soon gives up
+// its locks. Only a run that may really compute for that long is given more.
+fn allow_time_to_compute(edit tx: Tx, ranked: [Applicant], funds: [Fund]) {
+  each_takes =
+    funds.sum(fund => 1 + fund.restrictions.majors.size + fund.restrictions.counties.size)
+  if ranked.size * each_takes > many_comparisons {
+    milliseconds: Text = "{longest_run.ms()}"
+    _ = tx.execute_one<Text>(
+      "select set_config('idle_in_transaction_session_timeout', {milliseconds}, true)"
+    )
+  }
 }

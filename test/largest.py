@@ -27,7 +27,8 @@ def send_largest_requests():
 
 def match_large_university():
     # The rows go straight into the database, since the API would take minutes. No applicant
-    # qualifies for the 2,000 small funds, so each is compared with all of them.
+    # qualifies for the 2,000 small funds, so each is compared with all of them. That takes longer
+    # than a transaction may usually stay silent.
     rows = """
         insert into account (name, role) select 'many', 'student' from generate_series(1, 50000);
         insert into student select id, name, 'art', 'kern', 3, 10000, 0 from account
@@ -36,7 +37,10 @@ def match_large_university():
           where name = 'many';
         insert into score select student_id, 1, student_id % 101 from application;
         insert into fund (name, donated, majors, counties)
-          select 'small', 1000, '{law,war,zoo}', '{}' from generate_series(1, 2000)
+          select 'small', 1000, '{law,war,zoo}', '{}' from generate_series(1, 1700);
+        insert into fund (name, donated, majors, counties)
+          select 'small', 1000, array(select generate_series(100, 299)::text), '{}'
+          from generate_series(1, 300)
         """
     subprocess.run(["psql", "-q", os.environ["DATABASE_URL"], "-c", rows], check=True)
     open_fund = {"name": "open", "donated": 250_000_000, "restrictions": {}}
