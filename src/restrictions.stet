@@ -7,7 +7,7 @@ import unicode
 pub type Label = Text
   where 1 <= unicode.name_key(it).char_count() <= 100, "must have 1 to 100 characters"
 
-pub fn stored_label(label: Str) -> Label { unicode.name_key(label) }
+pub fn stored_label(label: Label) -> Label { unicode.name_key(label) }
 
 pub type Labels = List<Label> where it.size <= 200
 pub type Gpa = Decimal(2) where 0 <= it <= 5
