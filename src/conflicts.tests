@@ -47,6 +47,19 @@ test "an earlier score stops counting, and stays on record" {
   })
 }
 
+test "the database itself refuses to take a conflict back, or to move it" {
+  with_server(() => {
+    (max, mia) = (add_account("max", "committee"), add_account("mia", "committee"))
+    (ann, bo) = (enroll("ann"), enroll("bo"))
+    _ = [max.score(ann.apply(), 100), max.declare_conflict(ann)]
+
+    expect refusal_of("delete from conflict").contains("conflict_stays_on_record")
+    expect refusal_of("update conflict set student_id = {bo.id}").contains("conflict_never_changes")
+    expect refusal_of("update conflict set member_id = {mia.id}").contains("conflict_never_changes")
+    expect admin().get("/ranking").int_at("items.size") == 0
+  })
+}
+
 test "a score that races its member's conflict never counts" {
   with_server(() => {
     (max, ann) = (add_account("max", "committee"), enroll("ann"))

@@ -141,5 +141,8 @@ pub Migrations is db.Schema {
         """,
     ),
     db_rules.on_delete("award_stays_on_record", "award", "false"),
+    // A score counts unless its conflict is on record, so losing one would bring the score back.
+    db_rules.on_delete("conflict_stays_on_record", "conflict", "false").ignorable(),
+    db_rules.on_update("conflict_never_changes", "conflict", "false").ignorable(),
   ]
 }
