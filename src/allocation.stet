@@ -1,7 +1,7 @@
 // Decides who is offered how much, and from which fund. It reads and saves nothing.
 import sql { Row }
 import ./money { Amount, Usd }
-import ./restrictions { Profile, Restrictions, meets }
+import ./restrictions { Profile, Restrictions, kinds_of, meets }
 
 pub data Fund { id: Int, balance: Amount, restrictions: Restrictions }
 pub Fund is Row
@@ -12,9 +12,22 @@ pub Applicant is Row
 // `applicant` and `fund` are positions in the lists that `allocate` was given.
 pub data Offer { applicant: Size, fund: Size, amount: Usd }
 
+// A fund's id says how old it is.
+spec fn is_spent_before(first: Fund, second: Fund) -> Bool {
+  kinds_of(first.restrictions) > kinds_of(second.restrictions)
+    or (kinds_of(first.restrictions) == kinds_of(second.restrictions) and first.id < second.id)
+}
+
 // Restricted money is the hardest to place, so it's spent first. That leaves the open funds for
 // students who qualify for nothing else.
 pub fn in_spending_order(funds: [Fund]) -> List<Fund> {
+  claim is_permutation(result, funds)
+  claim every f in 0..result.size {
+    every g in 0..result.size {
+      if is_spent_before(result[f], result[g]) { f < g }
+    }
+  }
+
   funds.sorted_by(fund => (-fund.restrictions.count(), fund.id))
 }
 
@@ -42,6 +55,17 @@ spec fn are_served(offers: [Offer], ranked: [Applicant], funds: [Fund], count: I
     every f in 0..funds.size {
       if cents_to(offers, a) < ranked[a].unmet_need.units and may_have(ranked[a], funds[f]) {
         is_used_up_by(offers, f, funds[f].balance, a)
+      }
+    }
+  }
+}
+
+// Whether each offer came after all the earlier funds that its applicant may have were used up.
+spec fn are_drawn_in_order(offers: [Offer], ranked: [Applicant], funds: [Fund]) -> Bool {
+  every offer in offers {
+    every f in 0..min(offer.fund, funds.size) {
+      if offer.applicant < ranked.size and may_have(ranked[offer.applicant], funds[f]) {
+        cents_from(offers, f) == funds[f].balance.units
       }
     }
   }
@@ -77,17 +101,22 @@ pub fn allocate(ranked: [Applicant], funds: [Fund]) -> List<Offer> {
   // Nobody is left short while money that they may have stays unspent or goes to a lower place.
   claim are_served(result, ranked, funds, ranked.size)
 
+  // Nobody draws on a fund while an earlier one that they may have stays unspent.
+  claim are_drawn_in_order(result, ranked, funds)
+
   var offers = List<Offer>()
   var balances: List<Usd> = funds.map(fund => fund.balance)
   for a, applicant in ranked {
     invariant are_left(balances, offers, funds)
     invariant is_within_need(offers, ranked) and are_served(offers, ranked, funds, a)
+    invariant are_drawn_in_order(offers, ranked, funds)
     invariant every offer in offers { offer.applicant < a }
 
     var need: Usd = applicant.unmet_need
     for f, fund in funds {
       invariant are_left(balances, offers, funds)
       invariant is_within_need(offers, ranked) and are_served(offers, ranked, funds, a)
+      invariant are_drawn_in_order(offers, ranked, funds)
       invariant every offer in offers { offer.applicant <= a }
       invariant need >= 0 and need.units + cents_to(offers, a) == applicant.unmet_need.units
       invariant every g in 0..f {

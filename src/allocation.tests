@@ -30,6 +30,23 @@ test "restricted money is spent first, and only on those who qualify" {
   expect offered([needing(100, "law"), needing(300)], funds) == ["0 2 100.00", "1 1 100.00"]
 }
 
+test "funds with more kinds of restriction are spent first, and then the oldest" {
+  asked = [
+    Restrictions {},
+    Restrictions { min_gpa: 0.00 },
+    Restrictions { majors: ["art", "law", "music", "nursing"] },
+    Restrictions { counties: ["kern"] },
+    Restrictions { counties: ["kern"], min_gpa: 3.00 },
+    Restrictions { majors: ["art"], min_gpa: 3.00 },
+    Restrictions { majors: ["art"], counties: ["kern"] },
+    Restrictions { majors: ["art"], counties: ["kern"], min_gpa: 3.00 },
+  ]
+  funds = List.filled_by(asked.size, i => Fund { id: i + 1, balance: 1, restrictions: asked[i] })
+  for given in [funds, funds.reversed()] {
+    expect in_spending_order(given).map(fund => fund.id) == [8, 5, 6, 7, 2, 3, 4, 1]
+  }
+}
+
 test "a fund that was declined goes to the next applicant" {
   expect offered([needing(100, declined: [1]), needing(100)], [open_fund(1, 100), open_fund(2, 30)])
     == ["0 2 30.00", "1 1 100.00"]

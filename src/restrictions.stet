@@ -50,7 +50,15 @@ fn allows(labels: [Label], label: Str) -> Bool {
   labels.is_empty() or labels.any(allowed => allowed == label)
 }
 
+pub spec fn kinds_of(asked: Restrictions) -> Int {
+  (if asked.majors.size > 0 { 1 } else { 0 })
+    + (if asked.counties.size > 0 { 1 } else { 0 })
+    + (if asked.min_gpa is not none { 1 } else { 0 })
+}
+
 // How many of the three restrictions the donor has set.
 pub fn Restrictions.count(self) -> Int {
+  claim result == kinds_of(self)
+
   [not @majors.is_empty(), not @counties.is_empty(), @min_gpa is not none].count(is_set => is_set)
 }
