@@ -6,14 +6,22 @@ import ./restrictions { Profile, Restrictions, kinds_of, meets }
 pub data Fund { id: Int, balance: Amount, restrictions: Restrictions }
 pub Fund is Row
 
-pub data Applicant { id: Int, profile: Profile, unmet_need: Amount, declined_fund_ids: List<Int> }
+// `place` is their place in the ranking, where 1 is the best.
+pub data Applicant {
+  id: Int,
+  place: Int,
+  profile: Profile,
+  unmet_need: Amount,
+  declined_fund_ids: List<Int>,
+}
+
 pub Applicant is Row
 
 // `applicant` and `fund` are positions in the lists that `allocate` was given.
 pub data Offer { applicant: Size, fund: Size, amount: Usd }
 
 // A fund's id says how old it is.
-spec fn is_spent_before(first: Fund, second: Fund) -> Bool {
+pub spec fn is_spent_before(first: Fund, second: Fund) -> Bool {
   kinds_of(first.restrictions) > kinds_of(second.restrictions)
     or (kinds_of(first.restrictions) == kinds_of(second.restrictions) and first.id < second.id)
 }
@@ -31,7 +39,7 @@ pub fn in_spending_order(funds: [Fund]) -> List<Fund> {
   funds.sorted_by(fund => (-fund.restrictions.count(), fund.id))
 }
 
-spec fn may_have(applicant: Applicant, fund: Fund) -> Bool {
+pub spec fn may_have(applicant: Applicant, fund: Fund) -> Bool {
   meets(applicant.profile, fund.restrictions) and not applicant.declined_fund_ids.has(fund.id)
 }
 

@@ -1,6 +1,6 @@
 fn needing(unmet_need: Amount, major: Str = "art", declined: [Int] = []) -> Applicant {
   profile = Profile { major, county: "kern", gpa: none }
-  Applicant { id: 0, profile, unmet_need, declined_fund_ids: declined }
+  Applicant { id: 0, place: 1, profile, unmet_need, declined_fund_ids: declined }
 }
 
 fn open_fund(id: Int, balance: Amount) -> Fund {

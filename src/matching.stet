@@ -1,6 +1,5 @@
 // An officer runs matching, which offers the money that's left to those who still need it.
 import json { Json }
-import sql { Row }
 import server/db { Tx }
 import server/http
 import server/row
@@ -9,6 +8,7 @@ import ./access { Officer }
 import ./allocation { Applicant, Fund }
 import ./ledger
 import ./money { Usd }
+import ./plan
 import ./scores
 
 // A run may compare every applicant with every fund, which takes seconds at a large university.
@@ -22,19 +22,15 @@ pub fn add_routes(edit router: http.Router<Text>) {
 
 // `unscored` is how many applicants were left out because they have no score that counts.
 data Outcome is Json { offers: Int, total: Usd, unscored: Int }
-data NewAward is Row { student_id: Int, fund_id: Int, amount: Usd }
 
 // The transaction is serializable, so the balances and needs that it reads still hold when it
 // commits. If another officer's run gets in first, this one starts again.
 fn run_matching(officer: Officer, edit tx: Tx) -> Outcome {
-  funds = allocation.in_spending_order(tx.all<Fund>("""
-    select fund.* from {ledger.funds(officer)} fund where fund.balance > 0
-    """))
-  ranked = tx.all<Applicant>("""
-    select need.* from {ledger.needs(officer)} need
+  funds = tx.all<Fund>("select fund.* from {ledger.funds(officer)} fund where fund.balance > 0")
+  applicants = tx.all<Applicant>("""
+    select need.*, standing.place from {ledger.needs(officer)} need
     join {scores.standings(officer)} standing on standing.student_id = need.id
     where need.unmet_need > 0
-    order by standing.place
     """)
   unscored = row.required(tx.one<Int>("""
     select count(*) from {access.applications(officer)}
@@ -42,13 +38,8 @@ fn run_matching(officer: Officer, edit tx: Tx) -> Outcome {
       where score.student_id = application.student_id)
     """))
 
-  allow_time_to_compute(edit tx, ranked, funds)
-  awards = allocation.allocate(ranked, funds).map(offer => NewAward {
-    student_id: ranked[offer.applicant].id,
-    fund_id: funds[offer.fund].id,
-    amount: offer.amount,
-  })
-
+  allow_time_to_compute(edit tx, applicants, funds)
+  awards = plan.awards_for(applicants, funds)
   _ = tx.insert_all(access.awards(officer), awards)
   Outcome { offers: awards.size, total: awards.sum(award => award.amount), unscored }
 }
@@ -58,10 +49,10 @@ const many_comparisons = 10_000_000
 
 // The database ends a transaction that's silent for 3 s, so that a lost connection soon gives up
 // its locks. Only a run that may really compute for that long is given more.
-fn allow_time_to_compute(edit tx: Tx, ranked: [Applicant], funds: [Fund]) {
+fn allow_time_to_compute(edit tx: Tx, applicants: [Applicant], funds: [Fund]) {
   each_takes =
     funds.sum(fund => 1 + fund.restrictions.majors.size + fund.restrictions.counties.size)
-  if ranked.size * each_takes > many_comparisons {
+  if applicants.size * each_takes > many_comparisons {
     milliseconds: Text = "{longest_run.ms()}"
     _ = tx.execute_one<Text>(
       "select set_config('idle_in_transaction_session_timeout', {milliseconds}, true)"
