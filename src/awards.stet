@@ -2,7 +2,7 @@
 import error
 import json { Json }
 import sql { Row }
-import server/db { Page, Tx }
+import server/db { Db, Page, Tx }
 import server/http
 import server/verbs { Verbs }
 import ./access { Awards, Officer, Student, Table, User }
@@ -69,12 +69,44 @@ claim every to: Status {
 
 // Asking again for the status that an award already has changes nothing, so a retry is safe.
 fn set_status(edit tx: Tx, awards: Table<Awards>, id: Int, status: Status) -> Award {
-  award = error.found(tx.find_for_update<Award>(awards, id))
+  // What's saved is the award that was just locked, with the new status and nothing else changed.
+  claim before db.Tx.save<Awards, sql.Everyone, Award>(_, _, was, now) {
+    last lock_award(_, _, id) returned locked and was == locked and now == Award { ..was, status }
+  }
+
+  // Only an offer is answered, and money that has gone back is never taken again.
+  claim before db.Tx.save<Awards, sql.Everyone, Award>(_, _, was, now) {
+    (was.status is :offered and now.status is not :offered)
+      or (was.status is :accepted and now.status is :revoked)
+  }
+
+  // A reply is true to what's stored, and a repeat saves nothing.
+  claim if succeeds {
+    last lock_award(_, _, id) returned locked
+      and result == Award { ..locked, status }
+      and (db.Tx.save<Awards, sql.Everyone, Award> called) == (locked.status != status)
+  }
+
+  // An offer can always be answered or revoked, and an accepted award revoked.
+  claim if last lock_award(_, _, id) returned locked {
+    if locked.status is :offered or (locked.status is :accepted and status is :revoked) { succeeds }
+  }
+
+  // It writes in no other way, so the claims above leave nothing out.
+  claim never uses Db.write except [db.Tx.save]
+  claim db.Tx.save.calls.size <= 1
+
+  award = lock_award(edit tx, awards, id)
   if award.status == status { return award }
   if not may_become(award.status, status) {
     fail error.conflict("That award is already {award.status}.", code: "already_{award.status}")
   }
 
-  tx.must_change("update {awards} set status = {status} where id = {id}")
-  Award { ..award, status }
+  changed = Award { ..award, status }
+  tx.save(awards, award, changed)
+  changed
+}
+
+fn lock_award(edit tx: Tx, awards: Table<Awards>, id: Int) -> Award {
+  error.found(tx.find_for_update<Award>(awards, id))
 }
