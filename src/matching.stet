@@ -1,14 +1,15 @@
 // An officer runs matching, which offers the money that's left to those who still need it.
 import json { Json }
-import server/db { Tx }
+import sql
+import server/db { Db, Tx }
 import server/http
 import server/row
 import server/verbs { Verbs }
-import ./access { Officer }
+import ./access { Awards, Officer }
 import ./allocation { Applicant, Fund }
 import ./ledger
 import ./money { Usd }
-import ./plan
+import ./plan { NewAward }
 import ./scores
 
 // A run may compare every applicant with every fund, which takes seconds at a large university.
@@ -26,12 +27,24 @@ data Outcome is Json { offers: Int, total: Usd, unscored: Int }
 // The transaction is serializable, so the balances and needs that it reads still hold when it
 // commits. If another officer's run gets in first, this one starts again.
 fn run_matching(officer: Officer, edit tx: Tx) -> Outcome {
-  funds = tx.all<Fund>("select fund.* from {ledger.funds(officer)} fund where fund.balance > 0")
-  applicants = tx.all<Applicant>("""
-    select need.*, standing.place from {ledger.needs(officer)} need
-    join {scores.standings(officer)} standing on standing.student_id = need.id
-    where need.unmet_need > 0
-    """)
+  // What's saved is the plan for the rows that were read, all of it and once.
+  claim before plan.awards_for(applicants, funds) {
+    last read_applicants returned applicants_read
+      and applicants == applicants_read
+      and last read_funds returned funds_read
+      and funds == funds_read
+  }
+
+  claim before db.Tx.insert_all<Awards, sql.Everyone, NewAward>(_, _, saved, _) {
+    last plan.awards_for returned planned and saved == planned
+  }
+
+  claim if succeeds { db.Tx.insert_all<Awards, sql.Everyone, NewAward> returned _ }
+  claim db.Tx.insert_all.calls.size <= 1
+  claim never uses Db.write except [db.Tx.insert_all, allow_time_to_compute]
+
+  funds = read_funds(edit tx, officer)
+  applicants = read_applicants(edit tx, officer)
   unscored = row.required(tx.one<Int>("""
     select count(*) from {access.applications(officer)}
     where not exists (select 1 from {access.counted_scores(officer)}
@@ -42,6 +55,18 @@ fn run_matching(officer: Officer, edit tx: Tx) -> Outcome {
   awards = plan.awards_for(applicants, funds)
   _ = tx.insert_all(access.awards(officer), awards)
   Outcome { offers: awards.size, total: awards.sum(award => award.amount), unscored }
+}
+
+fn read_funds(edit tx: Tx, officer: Officer) -> List<Fund> {
+  tx.all<Fund>("select fund.* from {ledger.funds(officer)} fund where fund.balance > 0")
+}
+
+fn read_applicants(edit tx: Tx, officer: Officer) -> List<Applicant> {
+  tx.all<Applicant>("""
+    select need.*, standing.place from {ledger.needs(officer)} need
+    join {scores.standings(officer)} standing on standing.student_id = need.id
+    where need.unmet_need > 0
+    """)
 }
 
 // About a tenth of a second's work.
