@@ -45,6 +45,8 @@ The spec is silent on these. Each has the answer that the program gives today.
   expires, and a later run doesn't take it back for a better-scored applicant.
 - Money that comes back is only offered again when an officer next runs matching. A revoked award's
   student is considered again, for the same fund too.
+- Each student's awards are numbered apart from everyone else's, so student 7's are 7000001, 7000002
+  and so on, and a list of awards goes by student. Awards from before this rule keep their ids.
 - A student's answer is final. Sending the same one again succeeds and changes nothing, and the
   other one gets 409.
 - An amount is at most $10 billion, and a GPA at most 5. A name has up to 200 characters, a major or

@@ -27,7 +27,7 @@ starts, and several copies can share one.
     api "$ann" POST /applications '{"statement": "I want to be a nurse."}'
     api "$max" PUT /applications/1/score '{"points": 90}'
     api "$ADMIN_TOKEN" POST /matching    # {"offers":1,"total":3000.00,"unscored":0}
-    api "$ann" POST /awards/1/accept
+    api "$ann" POST /awards/2000001/accept
     api "$ADMIN_TOKEN" GET /unspent-funds
 
 ## Routes

@@ -8,7 +8,10 @@ import ./helpers {
 
 with scenarios, Keys, keys.KeyChecks = test_keys()
 
-// Ann is offered award 1, which is 600.25 from fund 1, and award 2, which is 399.75 from fund 2.
+const first = 2_000_001
+const second = 2_000_002
+
+// Ann's first offer is 600.25 from fund 1, and her second is 399.75 from fund 2.
 fn ann_with_offers() -> Person {
   ann = enroll("ann")
   _ = add_account("max", "committee").score(ann.apply(), 90)
@@ -21,12 +24,12 @@ test "declining returns the exact amount to its own fund, once" {
   with_server(() => {
     ann = ann_with_offers()
     for _ in 0..2 {
-      expect ann.answer(1, "decline").text_at("status") == "declined"
+      expect ann.answer(first, "decline").text_at("status") == "declined"
       expect balance(1) == "600.25" and balance(2) == "100.25"
     }
 
-    expect ann.answer(1, "accept").text_at("code") == "already_declined"
-    expect admin().post("/awards/1/revoke", "").status() == 409
+    expect ann.answer(first, "accept").text_at("code") == "already_declined"
+    expect admin().post("/awards/{first}/revoke", "").status() == 409
     expect balance(1) == "600.25"
   })
 }
@@ -36,7 +39,7 @@ test "declined money goes to the next applicant, and isn't offered back" {
     (ann, bo) = (ann_with_offers(), enroll("bo"))
     _ = [
       add_account("mia", "committee").score(bo.apply(), 10),
-      ann.answer(1, "decline"),
+      ann.answer(first, "decline"),
       run_match(),
     ]
     expect awards() == ["ann 2 399.75", "ann 2 100.25", "bo 1 600.25"]
@@ -46,13 +49,13 @@ test "declined money goes to the next applicant, and isn't offered back" {
 test "an accepted award keeps its money until an officer revokes it" {
   with_server(() => {
     ann = ann_with_offers()
-    expect ann.answer(1, "accept").text_at("status") == "accepted"
-    expect ann.answer(1, "decline").text_at("code") == "already_accepted"
+    expect ann.answer(first, "accept").text_at("status") == "accepted"
+    expect ann.answer(first, "decline").text_at("code") == "already_accepted"
     expect balance(1) == "0.00"
 
     // She wins outside aid, which can't be recorded while she holds both awards.
     expect admin().patch("/students/{ann.id}", `{"other_aid":500}`).status() == 409
-    expect admin().post("/awards/1/revoke", "").text_at("status") == "revoked"
+    expect admin().post("/awards/{first}/revoke", "").text_at("status") == "revoked"
     expect balance(1) == "600.25"
     expect admin().patch("/students/{ann.id}", `{"other_aid":500}`).status() == 200
     _ = run_match()
@@ -63,14 +66,16 @@ test "an accepted award keeps its money until an officer revokes it" {
 test "only a student answers their awards, and only they and officers see them" {
   with_server(() => {
     (ann, bo, mia) = (ann_with_offers(), enroll("bo"), add_account("mia", "committee"))
-    expect bo.answer(1, "decline").status() == 404 and bo.answer(1, "accept").status() == 404
-    expect mia.answer(1, "decline").status() == 403 and ann.answer(1, "revoke").status() == 403
-    expect admin().post("/awards/1/accept", "").status() == 403
+    expect bo.answer(first, "decline").status() == 404
+      and bo.answer(first, "accept").status() == 404
+    expect mia.answer(first, "decline").status() == 403
+      and ann.answer(first, "revoke").status() == 403
+    expect admin().post("/awards/{first}/accept", "").status() == 403
 
     expect ann.client.get("/awards").text_at("items.1.fund_name") == "Alumni Fund"
     expect bo.client.get("/awards?student_id={ann.id}").int_at("items.size") == 0
     expect mia.client.get("/awards").status() == 403
-    expect admin().get("/awards?fund_id=2").int_at("items.0.id") == 2
+    expect admin().get("/awards?fund_id=2").int_at("items.0.id") == second
     expect admin().get("/awards?student_id={bo.id}").int_at("items.size") == 0
   })
 }
@@ -78,7 +83,8 @@ test "only a student answers their awards, and only they and officers see them" 
 test "of an accept and two declines at once, only one answer holds" {
   with_server(() => {
     (ann, answers) = (ann_with_offers(), ["decline", "accept", "decline"])
-    statuses = simulate(only: [], () => tasks.map_index(3, i => ann.answer(1, answers[i]).status()))
+    statuses =
+      simulate(only: [], () => tasks.map_index(3, i => ann.answer(first, answers[i]).status()))
     expect (statuses, balance(1)) == ([200, 409, 200], "600.25")
       or (statuses, balance(1)) == ([409, 200, 409], "0.00")
   })
@@ -86,10 +92,11 @@ test "of an accept and two declines at once, only one answer holds" {
 
 test "the database itself refuses to resize, revive or delete an award" {
   with_server(() => {
-    _ = ann_with_offers().answer(1, "decline")
-    expect refusal_of("update award set status = 'offered' where id = 1").contains("only_moves_on")
-    expect refusal_of("update award set amount = 1, status = 'declined' where id = 2")
+    _ = ann_with_offers().answer(first, "decline")
+    expect refusal_of("update award set status = 'offered' where id = {first}")
       .contains("only_moves_on")
-    expect refusal_of("delete from award where id = 2").contains("stays_on_record")
+    expect refusal_of("update award set amount = 1, status = 'declined' where id = {second}")
+      .contains("only_moves_on")
+    expect refusal_of("delete from award where id = {second}").contains("stays_on_record")
   })
 }

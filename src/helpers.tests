@@ -66,6 +66,9 @@ pub fn Person.declare_conflict(self, student: Person) -> Reply {
   @client.put("/students/{student.id}/conflict", "")
 }
 
+// The id of this student's first award, or their second and so on.
+pub fn Person.award(self, nth: Int) -> Int { @id * 1_000_000 + nth }
+
 pub fn Person.answer(self, award_id: Int, verb: Str) -> Reply {
   @client.post("/awards/{award_id}/{verb}", "")
 }
@@ -83,7 +86,8 @@ pub fn run_match() -> Reply { admin().post("/matching", "") }
 
 pub fn balance(fund_id: Int) -> Text { admin().get("/funds/{fund_id}").json_at("balance") }
 
-// Each line has the student's name, the fund's id and the amount of an award that stands.
+// Each line has the student's name, the fund's id and the amount of an award that stands. They're
+// in the order that the students enrolled, and then oldest first.
 pub fn awards() -> List<Text> {
   test_db.rows("""
     select name || ' ' || fund_id || ' ' || amount from award join student on student.id = student_id

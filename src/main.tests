@@ -97,9 +97,11 @@ fn Model.correct(edit self, change: fn(edit Model), status: Int) {
 
 // `back` counts from the newest award.
 fn Model.answer(edit self, students: [Person], back: Int, verb: Str, status: Str) {
-  id = @awards.size - back
-  if id < 1 { return }
-  edit award = @awards[id - 1]
+  count = @awards.size - back
+  if count < 1 { return }
+  owner = @awards[count - 1].student
+  id = students[owner].award(@awards[..count].count(a => a.student == owner))
+  edit award = @awards[count - 1]
   client = if verb == "revoke" { admin() } else { students[award.student].client }
   is_allowed =
     award.status == "offered" or award.status == status or (award.stands() and verb == "revoke")
@@ -160,7 +162,7 @@ test "the server agrees with a plain model" (before: Actions, after: Actions) {
 
     for action in before + [:run] + after + [:run] {
       model.act(action, students, members)
-      standing = model.awards.filter(award => award.stands())
+      standing = model.awards.filter(award => award.stands()).sorted_by(award => award.student)
       expect awards() == standing.map(a => "{names[a.student]} {a.fund + 1} {a.dollars}.00")
     }
 

@@ -7,9 +7,10 @@ import server/row
 import server/verbs { Verbs }
 import ./access { Awards, Officer }
 import ./allocation { Applicant, Fund }
+import ./award_ids { Numbered }
 import ./ledger
 import ./money { Usd }
-import ./plan { NewAward }
+import ./plan
 import ./scores
 
 // A run may compare every applicant with every fund, which takes seconds at a large university.
@@ -35,11 +36,11 @@ fn run_matching(officer: Officer, edit tx: Tx) -> Outcome {
       and funds == funds_read
   }
 
-  claim before db.Tx.insert_all<Awards, sql.Everyone, NewAward>(_, _, saved, _) {
-    last plan.awards_for returned planned and saved == planned
+  claim before db.Tx.insert_all<Awards, sql.Everyone, Numbered>(_, _, saved, _) {
+    last plan.awards_for returned planned and saved.map(each => each.award) == planned
   }
 
-  claim if succeeds { db.Tx.insert_all<Awards, sql.Everyone, NewAward> returned _ }
+  claim if succeeds { db.Tx.insert_all<Awards, sql.Everyone, Numbered> returned _ }
   claim db.Tx.insert_all.calls.size <= 1
   claim never uses Db.write except [db.Tx.insert_all, allow_time_to_compute]
 
@@ -53,7 +54,8 @@ fn run_matching(officer: Officer, edit tx: Tx) -> Outcome {
 
   allow_time_to_compute(edit tx, applicants, funds)
   awards = plan.awards_for(applicants, funds)
-  _ = tx.insert_all(access.awards(officer), awards)
+  last_ids = award_ids.read_last_ids(edit tx, officer)
+  _ = tx.insert_all(access.awards(officer), award_ids.numbered(awards, last_ids))
   Outcome { offers: awards.size, total: awards.sum(award => award.amount), unscored }
 }
 

@@ -20,7 +20,7 @@ test "the best-scored are served first, up to their caps, from funds that they q
     _ = [max.score(di.apply(), 100)]
 
     expect run_match().body == `{"offers":3,"total":2500.00,"unscored":0}`
-    expect awards() == ["cy {nursing} 1500.00", "bo {open} 700.01", "ann {open} 299.99"]
+    expect awards() == ["ann {open} 299.99", "bo {open} 700.01", "cy {nursing} 1500.00"]
     expect balance(open) == "0.00" and balance(nursing) == "3500.00"
     expect max.client.post("/matching", "").status() == 403
     expect ann.client.post("/matching", "").status() == 403
@@ -42,13 +42,17 @@ test "another run only hands out what's new" {
 test "a conflicted score wins nothing" {
   with_server(() => {
     (max, mia) = (add_account("max", "committee"), add_account("mia", "committee"))
-    (ann, bo, cy, fund) = (enroll("ann"), enroll("bo"), enroll("cy"), add_fund("2500"))
+    (ann, bo, cy, fund) = (enroll("ann"), enroll("bo"), enroll("cy"), add_fund("1500"))
     ann_id = ann.apply()
     _ = [max.score(ann_id, 100), mia.score(ann_id, 40), mia.score(bo.apply(), 50)]
     _ = [max.score(cy.apply(), 100), max.declare_conflict(ann), max.declare_conflict(cy)]
 
     expect run_match().int_at("unscored") == 1
-    expect awards() == ["bo {fund} 1000.00", "ann {fund} 1000.00"]
+    expect awards() == ["ann {fund} 500.00", "bo {fund} 1000.00"]
+
+    // Cy gets nothing even when there's money to spare.
+    _ = [admin().patch("/funds/{fund}", `{"donated":2500}`), run_match()]
+    expect awards() == ["ann {fund} 500.00", "ann {fund} 500.00", "bo {fund} 1000.00"]
   })
 }
 

@@ -33,7 +33,7 @@ test "officers see who qualifies for a fund and still has need" {
       max.score(met.apply(), 90),
       max.score(ann.apply(), 80),
       run_match(),
-      ann.answer(2, "decline"),
+      ann.answer(ann.award(1), "decline"),
     ]
 
     _ = max.score(enroll("bo", other_aid: "250", gpa: "4").apply(), 70)

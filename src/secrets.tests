@@ -37,9 +37,11 @@ test "a member learns nothing of a student's finances, or of whether they won an
       () => then_match(round.ann.correct(`{"cost_of_attendance":700,"other_aid":900}`)),
     )
 
-    // Award 3 is only made in the first world.
+    // Ann only has an award in the first world.
     for member in [round.max, round.mia] {
-      for verb in ["accept", "decline", "revoke"] { expect member.answer(3, verb).status() == 403 }
+      for verb in ["accept", "decline", "revoke"] {
+        expect member.answer(round.ann.award(1), verb).status() == 403
+      }
     }
   })
 }
@@ -55,5 +57,44 @@ test "a member learns nothing of another member's scores or conflicts" {
     })
 
     expect round.mia.score(1, 60).status() == 200 and round.mia.score(3, 60).status() == 403
+  })
+}
+
+test "a student learns nothing of scores or conflicts, if their own offer is the same" {
+  set_time_limit(5m)
+  two_worlds.run(with_server, worlds => {
+    round = scored_round()
+    _ = worlds.secretly_either(
+      owner: round.max.client,
+      outsiders: [round.ann.client, round.bo.client],
+      () => then_match(round.max.score(1, 100)),
+      () => {
+        _ = [round.max.score(1, 0), round.max.score(2, 100), round.max.score(3, 90)]
+        then_match(round.mia.declare_conflict(round.bo))
+      },
+    )
+
+    for student in [round.ann, round.bo] {
+      expect student.answer(student.award(1), "decline").status() == 200
+      expect student.answer(student.award(1), "accept").status() == 409
+    }
+  })
+}
+
+test "a student learns nothing of a classmate's finances, or of whether they won an award" {
+  set_time_limit(5m)
+  two_worlds.run(with_server, worlds => {
+    round = scored_round()
+    _ = worlds.secretly_either(
+      owner: round.ann.client,
+      outsiders: [round.bo.client],
+      () => then_match(round.ann.correct(`{"other_aid":250}`)),
+      () => then_match(round.ann.correct(`{"other_aid":1000}`)),
+    )
+
+    // Ann only has an award in the first world.
+    for verb in ["accept", "decline"] {
+      expect round.bo.answer(round.ann.award(1), verb).status() == 404
+    }
   })
 }
