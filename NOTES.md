@@ -50,4 +50,5 @@ The spec is silent on these. Each has the answer that the program gives today.
 - A student's answer is final. Sending the same one again succeeds and changes nothing, and the
   other one gets 409.
 - An amount is at most $10 billion, and a GPA at most 5. A name has up to 200 characters, a major or
-  county 100, and a statement 10,000. A fund lists up to 200 majors and 200 counties.
+  county 100, and a statement 10,000. A fund lists up to 200 majors and 200 counties. Text with a
+  NUL character is refused.
