@@ -1,0 +1,326 @@
+// Compares the server with a plain model, which is written from SPEC.md and NOTES.md and calls none
+// of the server's code. Students, members and funds are known by their positions.
+import json { Json }
+import keys
+import server/scenarios { Reply }
+import ./helpers { Person, add_account, add_fund, admin, enroll, run_match, test_keys, with_server }
+
+with scenarios, Keys, keys.KeyChecks = test_keys()
+
+// ## What can happen
+// There are few values of each kind, so that they often meet.
+
+type Student = Int where 0 <= it <= 4
+type Member = Int where 0 <= it <= 2
+type Fund = Int where 0 <= it <= 3
+type Pick = Int where 0 <= it <= 15
+type Points = Int where 0 <= it <= 4
+type Usd = Decimal(2)
+type Money = Usd where 0 <= it <= 9.99
+type Gpa = Decimal(2) where 2.99 <= it <= 3.01
+type Major = art | law | music
+type County = kern | inyo | mono
+type Status = offered | accepted | declined | revoked
+Status is Json
+
+data Profile { major: Major, county: County, gpa: Gpa? }
+
+type Majors = List<Major> where it.size <= 2
+type Counties = List<County> where it.size <= 2
+data Asked { majors: Majors = [], counties: Counties = [], min_gpa: Gpa? = none }
+
+// A PATCH keeps what it leaves out, so a none has to be sent.
+Profile is Json { writes_null = true }
+Asked is Json { writes_null = true }
+
+type Action =
+  | apply(Student)
+  | score(member: Member, student: Student, points: Points)
+  | conflict(member: Member, student: Student)
+  | run
+  | accept(Pick)
+  | decline(Pick)
+  | revoke(Pick)
+  | set_cost(Student, Money)
+  | set_aid(Student, Money)
+  | set_profile(Student, Profile)
+  | set_donated(Fund, Money)
+  | set_asked(Fund, Asked)
+
+type Actions = List<Action> where it.size <= 20
+
+// ## The model
+
+data Record { name: Text, profile: Profile, cost: Usd, aid: Usd }
+data Gift { donated: Usd, asked: Asked }
+data Held { student: Int, fund: Int, amount: Usd, status: Status }
+
+data Model {
+  students: List<Record>,
+  funds: List<Gift>,
+  applied: List<Int> = [],
+  scores: Map<(Int, Int), Int> = Map(),
+  conflicts: Set<(Int, Int)> = Set(),
+  awards: List<Held> = [],
+}
+
+fn Held.stands(self) -> Bool { @status is :offered | :accepted }
+
+fn Model.left_in(self, fund: Int) -> Usd {
+  @funds[fund].donated - @awards.filter(a => a.stands() and a.fund == fund).sum(a => a.amount)
+}
+
+fn Model.need_of(self, student: Int) -> Usd {
+  held = @awards.filter(a => a.stands() and a.student == student).sum(a => a.amount)
+  max(@students[student].cost - @students[student].aid, 0) - held
+}
+
+// Has an item for each restriction that the fund has, which says whether the student meets it.
+fn Model.tests_of(self, student: Int, fund: Int) -> List<Bool> {
+  (profile, asked) = (@students[student].profile, @funds[fund].asked)
+  var tests = List<Bool>()
+  if asked.majors.size > 0 { tests.push(asked.majors.has(profile.major)) }
+  if asked.counties.size > 0 { tests.push(asked.counties.has(profile.county)) }
+  if asked.min_gpa is some(least) { tests.push(profile.gpa is some(gpa) and gpa >= least) }
+  tests
+}
+
+fn Model.qualifies(self, student: Int, fund: Int) -> Bool {
+  not @tests_of(student, fund).has(false)
+}
+
+fn Model.has_declined(self, student: Int, fund: Int) -> Bool {
+  @awards.any(a => a.student == student and a.fund == fund and a.status == :declined)
+}
+
+const all_students = [0, 1, 2, 3, 4]
+const all_members = [0, 1, 2]
+const all_funds = [0, 1, 2, 3]
+
+fn Model.is_sound(self) -> Bool {
+  all_funds.all(fund => @left_in(fund) >= 0)
+    and all_students.all(student => @need_of(student) >= 0)
+    and @awards.all(a => not a.stands() or @qualifies(a.student, a.fund))
+}
+
+fn Model.counted(self, student: Int) -> List<Int> {
+  all_members
+    .filter(member => not @conflicts.has((member, student)))
+    .filter_map(member => @scores.get((member, student)))
+}
+
+// Six times the mean is a whole number for up to three scores. The sort is stable, so ties stay in
+// the order of applying.
+fn Model.ranking(self) -> List<Int> {
+  @applied
+    .filter(student => not @counted(student).is_empty())
+    .sorted_by(student => -(@counted(student).sum() * 6 / @counted(student).size))
+}
+
+// Hands out money a cent at a time.
+fn Model.run(edit self) -> Text {
+  first_new = @awards.size
+  for student in @ranking() {
+    for fund in all_funds.sorted_by(fund => -@tests_of(student, fund).size) {
+      if not @qualifies(student, fund) or @has_declined(student, fund) { continue }
+      (left, need) = (@left_in(fund), @need_of(student))
+      var amount: Usd = 0
+      while amount < left and amount < need { amount += 0.01 }
+      if amount > 0 {
+        @awards.push(Held { student, fund, amount, status: :offered })
+      }
+    }
+  }
+
+  json.object()
+    .put("offers", @awards.size - first_new)
+    .put("total", @awards[first_new..].sum(a => a.amount))
+    .put("unscored", @applied.size - @ranking().size)
+    .finish()
+}
+
+// Keeps a correction only if every award is still within the rules.
+fn Model.correct(edit self, change: fn(edit Model)) -> Text {
+  var changed = copy self
+  change(edit changed)
+  if not changed.is_sound() { return "409" }
+  self = changed
+  "200"
+}
+
+fn Model.answer(edit self, at: Int, status: Status) -> Text {
+  edit award = @awards[at]
+  is_allowed =
+    award.status == :offered or award.status == status or (award.stands() and status == :revoked)
+  if not is_allowed { return "409" }
+  award.status = status
+  "200"
+}
+
+// Returns the status that the server should reply with, or for a run, its body.
+fn Model.act(edit self, action: Action) -> Text {
+  match action {
+    :apply(student) => {
+      if @applied.has(student) { return "409" }
+      @applied.push(student)
+      "201"
+    }
+    :score(member, student, points) => {
+      if not @applied.has(student) { return "404" }
+      if @conflicts.has((member, student)) { return "403" }
+      @scores[(member, student)] = points
+      "200"
+    }
+    :conflict(member, student) => {
+      @conflicts.add((member, student))
+      "200"
+    }
+    :run => @run()
+    :accept(at) => @answer(at, :accepted)
+    :decline(at) => @answer(at, :declined)
+    :revoke(at) => @answer(at, :revoked)
+    :set_cost(student, cost) => @correct(model => model.students[student].cost = cost)
+    :set_aid(student, aid) => @correct(model => model.students[student].aid = aid)
+    :set_profile(student, profile) => @correct(model => model.students[student].profile = profile)
+    :set_donated(fund, donated) => @correct(model => model.funds[fund].donated = donated)
+    :set_asked(fund, asked) => @correct(model => model.funds[fund].asked = asked)
+  }
+}
+
+// Points an answer at an award that exists. While there's none, it runs matching instead.
+fn Model.aim(self, action: Action) -> Action {
+  match action {
+    :accept(_) | :decline(_) | :revoke(_) if @awards.is_empty() => :run
+    :accept(pick) => :accept(pick % @awards.size)
+    :decline(pick) => :decline(pick % @awards.size)
+    :revoke(pick) => :revoke(pick % @awards.size)
+    else => action
+  }
+}
+
+// ## The server
+
+data Campus { students: List<Person>, members: List<Person> }
+
+fn Campus.send(self, model: Model, action: Action) -> Text {
+  reply = match action {
+    :apply(student) => @students[student].client.post("/applications", "\{}")
+    :score(member, student, points) => @members[member].score(@application_id(student), points)
+    :conflict(member, student) => @members[member].declare_conflict(@students[student])
+    :run => return run_match().body
+    :accept(at) => @students[model.awards[at].student].answer(@award_id(model, at), "accept")
+    :decline(at) => @students[model.awards[at].student].answer(@award_id(model, at), "decline")
+    :revoke(at) => admin().post("/awards/{@award_id(model, at)}/revoke", "")
+    :set_cost(student, cost) => @correct(student, "\{\"cost_of_attendance\":{cost}}")
+    :set_aid(student, aid) => @correct(student, "\{\"other_aid\":{aid}}")
+    :set_profile(student, profile) => @correct(student, json.encode(profile))
+    :set_donated(fund, donated) => admin().patch("/funds/{fund + 1}", "\{\"donated\":{donated}}")
+    :set_asked(fund, asked) =>
+      admin().patch("/funds/{fund + 1}", "\{\"restrictions\":{json.encode(asked)}}")
+  }
+
+  "{reply.status()}"
+}
+
+fn Campus.correct(self, student: Int, change: Str) -> Reply {
+  admin().patch("/students/{@students[student].id}", change)
+}
+
+// If the student hasn't applied, it's an id that no application has.
+fn Campus.application_id(self, student: Int) -> Int {
+  own = @students[student].client.get("/applications")
+  if own.int_at("items.size") == 0 { 0 } else { own.int_at("items.0.id") }
+}
+
+fn Campus.award_id(self, model: Model, at: Int) -> Int {
+  student = model.awards[at].student
+  @students[student].award(model.awards[..=at].count(a => a.student == student))
+}
+
+// ## What an officer is shown
+
+data AwardRow is Json { id: Int, student_id: Int, fund_id: Int, amount: Usd, status: Status }
+data FundRow is Json { id: Int, donated: Usd, balance: Usd, restrictions: Asked }
+
+data Books { awards: List<AwardRow>, funds: List<FundRow> }
+
+fn items<T: Json + Owned>(path: Str) -> List<T> {
+  json.decode<List<T>>(admin().get(path).json_at("items"))
+}
+
+fn shown_books() -> Books { Books { awards: items("/awards"), funds: items("/funds") } }
+
+fn Campus.expected_books(self, model: Model) -> Books {
+  awards = List.filled_by(model.awards.size, at => {
+    Held { student, fund, amount, status } = model.awards[at]
+    student_id = @students[student].id
+    AwardRow { id: @award_id(model, at), student_id, fund_id: fund + 1, amount, status }
+  })
+
+  funds = all_funds.map(fund => {
+    Gift { donated, asked } = model.funds[fund]
+    FundRow { id: fund + 1, donated, balance: model.left_in(fund), restrictions: asked }
+  })
+
+  Books { awards: awards.sorted_by(award => award.id), funds }
+}
+
+// ## Tests
+
+fn Campus.play(self, edit model: Model, actions: [Action]) {
+  for action in actions {
+    aimed = model.aim(action)
+    reply = @send(model, aimed)
+    expect reply == model.act(aimed)
+    expect shown_books() == @expected_books(model)
+  }
+}
+
+fn record(name: Str, major: Major, county: County, gpa: Gpa?, aid: Usd) -> Record {
+  Record { name, profile: Profile { major, county, gpa }, cost: 5.25, aid }
+}
+
+// There's less money than need, and the oldest fund is the least restricted. Cy, Ann and Bo have
+// applied in that order and are tied, Di is waiting for a score, and Ed hasn't applied.
+fn open_campus() -> (Campus, Model) {
+  var model = Model {
+    students: [
+      record("ann", :law, :kern, 3.00, 0),
+      record("bo", :art, :kern, none, 2.01),
+      record("cy", :law, :inyo, 3.01, 0.99),
+      record("di", :law, :kern, 2.99, 1.5),
+      record("ed", :music, :kern, 3.01, 0.1),
+    ],
+    funds: [
+      Gift { donated: 4.5, asked: Asked {} },
+      Gift { donated: 2.07, asked: Asked { majors: [:law] } },
+      Gift { donated: 6.33, asked: Asked { counties: [:kern], min_gpa: 3.00 } },
+      Gift { donated: 1.1, asked: Asked { counties: [:inyo, :kern] } },
+    ],
+  }
+
+  campus = Campus {
+    students: model.students.map(
+      student => enroll(student.name, "{student.cost}", "{student.aid}")
+    ),
+    members: ["max", "mia", "mo"].map(name => add_account(name, "committee")),
+  }
+
+  for i, student in model.students { _ = campus.correct(i, json.encode(student.profile)) }
+  for fund in model.funds { _ = add_fund("{fund.donated}", json.encode(fund.asked)) }
+
+  applying: List<Action> = [:apply(2), :apply(0), :apply(1), :apply(3)]
+  for action in applying + [:score(0, 0, 2), :score(1, 1, 2), :score(2, 2, 2)] {
+    expect campus.send(model, action) == model.act(action)
+  }
+
+  (campus, model)
+}
+
+test "the server agrees with a plain model" (before: Actions, after: Actions) {
+  set_time_limit(5m)
+  with_server(() => {
+    var (campus, model) = open_campus()
+    campus.play(edit model, before + [:run] + after + [:run])
+  })
+}
