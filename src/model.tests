@@ -117,6 +117,12 @@ fn Model.ranking(self) -> List<Int> {
     .sorted_by(student => -(@counted(student).sum() * 6 / @counted(student).size))
 }
 
+fn Model.stage(self, student: Int, fund: Int) -> Text {
+  if not @applied.has(student) { return "not_applied" }
+  if @has_declined(student, fund) { return "declined" }
+  if @ranking().has(student) { "ready" } else { "not_scored" }
+}
+
 // Hands out money a cent at a time.
 fn Model.run(edit self) -> Text {
   first_new = @awards.size
@@ -239,30 +245,92 @@ fn Campus.award_id(self, model: Model, at: Int) -> Int {
 
 // ## What an officer is shown
 
+type Mean = Decimal(4)
+
 data AwardRow is Json { id: Int, student_id: Int, fund_id: Int, amount: Usd, status: Status }
 data FundRow is Json { id: Int, donated: Usd, balance: Usd, restrictions: Asked }
 
-data Books { awards: List<AwardRow>, funds: List<FundRow> }
+data ScoreRow is Json { member_id: Int, points: Int, counts: Bool }
+data RankRow is Json { place: Int, student_id: Int, score: Mean, scored_by: Int }
+data EligibleRow is Json { student_id: Int, unmet_need: Usd, stage: Text }
+
+data Books {
+  awards: List<AwardRow>,
+  funds: List<FundRow>,
+  unspent_funds: List<FundRow>,
+  scores: List<ScoreRow>,
+  ranking: List<RankRow>,
+  eligible_by_fund: List<List<EligibleRow>>,
+}
 
 fn items<T: Json + Owned>(path: Str) -> List<T> {
   json.decode<List<T>>(admin().get(path).json_at("items"))
 }
 
-fn shown_books() -> Books { Books { awards: items("/awards"), funds: items("/funds") } }
+fn shown_books() -> Books {
+  Books {
+    awards: items("/awards"),
+    funds: items("/funds"),
+    unspent_funds: items("/unspent-funds"),
+    scores: items("/scores"),
+    ranking: items("/ranking"),
+    eligible_by_fund: all_funds.map(
+      fund => items<EligibleRow>("/funds/{fund + 1}/eligible-students")
+    ),
+  }
+}
 
 fn Campus.expected_books(self, model: Model) -> Books {
+  funds = all_funds.map(fund => {
+    Gift { donated, asked } = model.funds[fund]
+    FundRow { id: fund + 1, donated, balance: model.left_in(fund), restrictions: asked }
+  })
+
+  Books {
+    awards: @expected_awards(model),
+    funds,
+    unspent_funds: funds.filter(fund => fund.balance > 0),
+    scores: @expected_scores(model),
+    ranking: @expected_ranking(model),
+    eligible_by_fund: all_funds.map(fund => @expected_eligible(model, fund)),
+  }
+}
+
+fn Campus.expected_awards(self, model: Model) -> List<AwardRow> {
   awards = List.filled_by(model.awards.size, at => {
     Held { student, fund, amount, status } = model.awards[at]
     student_id = @students[student].id
     AwardRow { id: @award_id(model, at), student_id, fund_id: fund + 1, amount, status }
   })
 
-  funds = all_funds.map(fund => {
-    Gift { donated, asked } = model.funds[fund]
-    FundRow { id: fund + 1, donated, balance: model.left_in(fund), restrictions: asked }
-  })
+  awards.sorted_by(award => award.id)
+}
 
-  Books { awards: awards.sorted_by(award => award.id), funds }
+fn Campus.expected_scores(self, model: Model) -> List<ScoreRow> {
+  model.applied.flat_map(student => all_members.filter_map(member => {
+    points = try model.scores.get((member, student))
+    counts = not model.conflicts.has((member, student))
+    ScoreRow { member_id: @members[member].id, points, counts }
+  }))
+}
+
+fn Campus.expected_ranking(self, model: Model) -> List<RankRow> {
+  ranking = model.ranking()
+  List.filled_by(ranking.size, at => {
+    counted = model.counted(ranking[at])
+    score = Mean.from_ratio(counted.sum(), counted.size, :half_up) else panic("a mean fits")
+    RankRow { place: at + 1, student_id: @students[ranking[at]].id, score, scored_by: counted.size }
+  })
+}
+
+fn Campus.expected_eligible(self, model: Model, fund: Int) -> List<EligibleRow> {
+  all_students
+    .filter(student => model.qualifies(student, fund) and model.need_of(student) > 0)
+    .map(student => EligibleRow {
+      student_id: @students[student].id,
+      unmet_need: model.need_of(student),
+      stage: model.stage(student, fund),
+    })
 }
 
 // ## Tests

@@ -52,3 +52,36 @@ test "officers see who qualifies for a fund and still has need" {
     expect max.client.get("/funds/{fund}/eligible-students").status() == 403
   })
 }
+
+test "a student whose only score is conflicted waits for another" {
+  with_server(() => {
+    (max, ann, fund) = (add_account("max", "committee"), enroll("ann"), add_fund("5000"))
+    id = ann.apply()
+    _ = [max.score(id, 90), max.declare_conflict(ann)]
+    expect eligible_for(fund) == ["ann 1000.00 not_scored"] and run_match().int_at("offers") == 0
+
+    _ = add_account("mia", "committee").score(id, 0)
+    expect eligible_for(fund) == ["ann 1000.00 ready"] and run_match().int_at("offers") == 1
+  })
+}
+
+test "a student is ready again for a fund whose award was revoked, but not one they declined" {
+  with_server(() => {
+    (max, ann) = (add_account("max", "committee"), enroll("ann"))
+    (revoked, declined) = (add_fund("600.25"), add_fund("5000"))
+    _ = [max.score(ann.apply(), 90), run_match(), ann.answer(ann.award(1), "accept")]
+    expect eligible_for(revoked).is_empty()
+
+    _ = admin().post("/awards/{ann.award(1)}/revoke", "")
+    expect eligible_for(revoked) == ["ann 600.25 ready"]
+
+    _ = ann.answer(ann.award(2), "decline")
+    expect eligible_for(revoked) == ["ann 1000.00 ready"]
+    expect eligible_for(declined) == ["ann 1000.00 declined"]
+
+    // Another score wouldn't make her ready for the fund that she declined.
+    _ = max.declare_conflict(ann)
+    expect eligible_for(revoked) == ["ann 1000.00 not_scored"]
+    expect eligible_for(declined) == ["ann 1000.00 declined"]
+  })
+}
