@@ -2,8 +2,8 @@ import keys
 import tasks
 import server/scenarios
 import ./helpers {
-  Person, add_account, add_fund, admin, awards, balance, enroll, refusal_of, run_match, test_keys,
-  with_server,
+  Person, add_account, add_fund, admin, awards, balance, enroll, race, refusal_of, run_match,
+  test_keys, with_server,
 }
 
 with scenarios, Keys, keys.KeyChecks = test_keys()
@@ -87,6 +87,26 @@ test "of an accept and two declines at once, only one answer holds" {
       simulate(only: [], () => tasks.map_index(3, i => ann.answer(first, answers[i]).status()))
     expect (statuses, balance(1)) == ([200, 409, 200], "600.25")
       or (statuses, balance(1)) == ([409, 200, 409], "0.00")
+  })
+}
+
+test "of a decline and a revoke at once, one holds, and the money comes back once" {
+  with_server(() => {
+    ann = ann_with_offers()
+    (declined, revoked) =
+      race(() => ann.answer(first, "decline"), () => admin().post("/awards/{first}/revoke", ""))
+
+    expect balance(1) == "600.25" and balance(2) == "100.25"
+
+    // Only a decline keeps her from being offered the fund again.
+    _ = run_match()
+    if declined.status() == 200 {
+      expect revoked.text_at("code") == "already_declined"
+      expect awards() == ["ann 2 399.75", "ann 2 100.25"]
+    } else {
+      expect revoked.status() == 200 and declined.text_at("code") == "already_revoked"
+      expect awards() == ["ann 2 399.75", "ann 1 600.25"]
+    }
   })
 }
 

@@ -1,7 +1,6 @@
 import keys
-import tasks
 import server/scenarios
-import ./helpers { add_account, admin, enroll, refusal_of, test_keys, with_server }
+import ./helpers { add_account, admin, enroll, race, refusal_of, test_keys, with_server }
 
 with scenarios, Keys, keys.KeyChecks = test_keys()
 
@@ -64,9 +63,7 @@ test "a score that races its member's conflict never counts" {
   with_server(() => {
     (max, ann) = (add_account("max", "committee"), enroll("ann"))
     id = ann.apply()
-    (scored, declared) = simulate(only: [], () => {
-      tasks.all(() => max.score(id, 100), () => max.declare_conflict(ann))
-    })
+    (scored, declared) = race(() => max.score(id, 100), () => max.declare_conflict(ann))
 
     expect declared.status() == 200
     expect scored.status()

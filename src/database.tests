@@ -1,8 +1,7 @@
 import keys
-import tasks
 import server/scenarios
 import ./helpers {
-  Person, add_account, add_fund, admin, awards, enroll, refusal_of, run_match, test_keys,
+  Person, add_account, add_fund, admin, awards, enroll, race, refusal_of, run_match, test_keys,
   with_server,
 }
 
@@ -66,12 +65,33 @@ test "a correction that races matching either comes first or is refused" {
       ("/students/{ann.id}", `{"other_aid":900}`, "100.00"),
       ("/funds/{fund}", `{"donated":50}`, "50.00"),
     )
-    (matched, corrected) = simulate(only: [], () => {
-      tasks.all(() => run_match(), () => admin().patch(path, change))
-    })
+    (matched, corrected) = race(() => run_match(), () => admin().patch(path, change))
 
     expect matched.status() == 200
-    expect (corrected.status(), awards()) == (200, ["ann {fund} {amount}"])
-      or (corrected.status(), awards()) == (409, ["ann {fund} 600.00"])
+    if corrected.status() == 200 {
+      expect awards() == ["ann {fund} {amount}"]
+    } else {
+      expect corrected.status() == 409 and awards() == ["ann {fund} 600.00"]
+    }
+  })
+}
+
+test "a change that races matching either rules the student out first or is refused" {
+  with_server(() => {
+    (ann, fund) = ready_to_match()
+    (path, change) = each(
+      ("/students/{ann.id}", `{"major":"law"}`),
+      ("/funds/{fund}", `{"restrictions":{"counties":["inyo"]}}`),
+    )
+    before = admin().get(path).body
+    (matched, changed) = race(() => run_match(), () => admin().patch(path, change))
+
+    if changed.status() == 200 {
+      expect matched.int_at("offers") == 0 and awards().is_empty()
+    } else {
+      expect changed.status() == 409 and matched.int_at("offers") == 1
+      expect awards() == ["ann {fund} 600.00"]
+      expect admin().get(path).body == before.replace(`"balance":600.00`, `"balance":0.00`)
+    }
   })
 }

@@ -3,8 +3,9 @@
 import json
 import keys { FakeKeys }
 import sql
+import tasks
 import server/db { Db, Schema }
-import server/scenarios { Reply, TestClient, as_user }
+import server/scenarios { Reply, TestClient, as_user, wait }
 import server/test_db
 import ./database
 import ./main
@@ -83,6 +84,21 @@ pub fn refusal_of(statement: sql.Statement) -> Text {
 }
 
 pub fn run_match() -> Reply { admin().post("/matching", "") }
+
+// A matching run takes about 70 ms of a scene's time, and any other request about 30.
+pub type Lag = Int where 0 <= it <= 100
+
+pub fn after_lag<T>(lag: Lag, call: fn() -> T) -> T {
+  if lag > 0 { wait(Duration.from_ms(lag)) }
+  call()
+}
+
+// Runs the test many times, with `second` starting at several points in `first`, and after it. If
+// they only started together, the shorter one would always win.
+pub fn race(first: concurrent fn() -> Reply, second: concurrent fn() -> Reply) -> (Reply, Reply) {
+  lag = each(0, 10, 20, 30, 40, 50, 80)
+  simulate(only: [], () => tasks.all(() => first(), () => after_lag(lag, second)))
+}
 
 pub fn balance(fund_id: Int) -> Text { admin().get("/funds/{fund_id}").json_at("balance") }
 

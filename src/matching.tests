@@ -1,8 +1,7 @@
 import keys
-import tasks
 import server/scenarios
 import ./helpers {
-  add_account, add_fund, admin, awards, balance, enroll, run_match, test_keys, with_server,
+  add_account, add_fund, admin, awards, balance, enroll, race, run_match, test_keys, with_server,
 }
 
 with scenarios, Keys, keys.KeyChecks = test_keys()
@@ -62,11 +61,26 @@ test "when two officers match at once, the money is handed out once" {
     (ann, bo, fund) = (enroll("ann"), enroll("bo"), add_fund("1500"))
     _ = [max.score(ann.apply(), 90), max.score(bo.apply(), 80)]
 
-    (first, second) = simulate(only: [], () => {
-      tasks.all(() => run_match(), () => olga.client.post("/matching", ""))
-    })
+    (first, second) = race(() => run_match(), () => olga.client.post("/matching", ""))
 
     expect [first.int_at("offers"), second.int_at("offers")].sorted() == [0, 2]
     expect awards() == ["ann {fund} 1000.00", "bo {fund} 500.00"]
+  })
+}
+
+test "a run that races a conflict counts the score throughout, or not at all" {
+  with_server(() => {
+    max = add_account("max", "committee")
+    (ann, bo, fund) = (enroll("ann"), enroll("bo"), add_fund("1500"))
+    _ = [max.score(ann.apply(), 90), max.score(bo.apply(), 80)]
+
+    (matched, declared) = race(() => run_match(), () => max.declare_conflict(ann))
+
+    expect declared.status() == 200 and admin().get("/ranking").int_at("items.size") == 1
+    if matched.int_at("unscored") == 0 {
+      expect awards() == ["ann {fund} 1000.00", "bo {fund} 500.00"]
+    } else {
+      expect awards() == ["bo {fund} 1000.00"]
+    }
   })
 }

@@ -2,8 +2,11 @@
 // of the server's code. Students, members and funds are known by their positions.
 import json { Json }
 import keys
+import tasks
 import server/scenarios { Reply }
-import ./helpers { Person, add_account, add_fund, admin, enroll, run_match, test_keys, with_server }
+import ./helpers {
+  Lag, Person, add_account, add_fund, admin, after_lag, enroll, run_match, test_keys, with_server,
+}
 
 with scenarios, Keys, keys.KeyChecks = test_keys()
 
@@ -390,5 +393,35 @@ test "the server agrees with a plain model" (before: Actions, after: Actions) {
   with_server(() => {
     var (campus, model) = open_campus()
     campus.play(edit model, before + [:run] + after + [:run])
+  })
+}
+
+// Whether `replies` and `books` are what the two actions give, if they're taken in this order.
+fn Campus.is_explained_by(
+  self,
+  model: Model,
+  actions: [Action],
+  replies: [Text],
+  books: Books,
+) -> Bool {
+  var after = copy model
+  actions.map(action => after.act(action)) == replies and @expected_books(after) == books
+}
+
+test "an action that races matching ends as if one of them came first" (
+  before: Actions,
+  action: Action,
+  lag: Lag,
+) {
+  set_time_limit(5m)
+  with_server(() => {
+    var (campus, model) = open_campus()
+    campus.play(edit model, before)
+    racing: List<Action> = [:run, model.aim(action)]
+    replies = tasks.map_index(2, i => after_lag(lag * i, () => campus.send(model, racing[i])))
+
+    books = shown_books()
+    expect campus.is_explained_by(model, racing, replies, books)
+      or campus.is_explained_by(model, racing.reversed(), replies.reversed(), books)
   })
 }
