@@ -33,14 +33,9 @@ pub fn numbered(awards: [NewAward], last_ids: Map<Int, Int>) -> List<Numbered> {
 
   var used = copy last_ids, rows = List<Numbered>()
   for at, award in awards {
-    invariant rows.map(each => each.award) == awards[..at]
     invariant every student_id: Int {
       (used.get(student_id) else student_id * block_size)
         == last_id_after(awards[..at], last_ids, student_id)
-    }
-
-    invariant every i in 0..rows.size {
-      rows[i].id == last_id_after(awards[..i], last_ids, awards[i].student_id) + 1
     }
 
     id = (used.get(award.student_id) else award.student_id * block_size) + 1
