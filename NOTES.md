@@ -10,7 +10,8 @@ The spec is silent on these. Each has the answer that the program gives today.
 - **Is an applicant with no counted score served?** No. They wait for a score, and matching doesn't
   hold money back for them. One counted score is enough.
 - **Does a conflict undo awards that were already made?** No. It changes the ranking for later
-  matching, and an officer can revoke an award if it should go.
+  matching, and an officer can revoke an award if it should go. A run that's already under way when
+  the conflict is declared may still count the score, as if it had finished just before.
 - **Is a student who declined offered other money?** Yes, from other funds, but never again from
   the fund that they declined.
 - **Are there award years?** No. A database holds one round, with one application for each student.
@@ -26,6 +27,8 @@ The spec is silent on these. Each has the answer that the program gives today.
 6. No applicant is left short while a fund that they could have had goes to someone with a lower
    score in the same run, or stays unspent.
 7. Only a student answers their own awards, and only they and the officers see their finances.
+8. Members learn nothing of each other's scores or conflicts. Students learn nothing of any, beyond
+   what they can guess from which funds they're offered, and how much.
 
 ## Other rules
 - An account has one role for good. Officers don't score or answer awards, but they issue every
@@ -36,8 +39,7 @@ The spec is silent on these. Each has the answer that the program gives today.
   student with no GPA doesn't meet a minimum.
 - Majors and counties are compared, stored and shown in lower case, with no spaces at either end.
 - Applicants rank by the mean of their counted scores. A tie goes to whoever applied first.
-- A member's new score replaces their last. Members don't see each other's scores or conflicts, and
-  students see none.
+- A member's new score replaces their last.
 - A conflict can be declared before the student applies, and can't be taken back.
 - Matching spends the funds with the most kinds of restriction first, and then the oldest. It gives
   partial awards, and doesn't rearrange earlier ones to fit more students in.

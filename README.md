@@ -58,23 +58,44 @@ to pass as `?after=` if there are more. An error has an `error` and sometimes a 
 sent again with the same `Idempotency-Key` header isn't done twice, except that it issues a new token.
 
 ## How sure it is
-**Proved,** of the function that decides a run's offers (src/allocation.stet), for any balances,
-needs and ranking that it's given:
-- Each offer meets its fund's restrictions, and isn't from a fund that the student declined.
-- The offers take no more from a fund than its balance, and give nobody more than their unmet need.
-- If an applicant is left short, every fund that they could have had was used up, by them or by
-  those ranked above them.
+A proof here knows which values a statement is given, but not what the database does with them. So
+each one starts at the rows that were read, and stops at the call that saves.
 
-It's also proved that the table of status changes has no way out of declined or revoked. Reading the
-balances, needs and ranking from the database, and saving the offers, are only tested.
+**Proved of a matching run** (src/plan.stet and src/matching.stet), whatever balances, needs and
+places in the ranking it reads, and in whatever order, as long as no student or fund is read twice:
+- Each award meets its fund's restrictions, and isn't from a fund that the student declined.
+- The awards take no more from a fund than its balance, and give nobody more than their unmet need.
+- If an applicant is left short, every fund that they could have had is used up, and none of it goes
+  to someone with a lower place.
+- Nobody draws on a fund while another that they could have had has money left, if that other has
+  more kinds of restriction, or as many and is older.
+- A run that succeeds saves exactly those awards, once. Each one's id follows on from the last id
+  that was read for its student, whoever else gets an award (src/award_ids.stet).
+
+**Proved of accepting, declining and revoking** (src/awards.stet), for the award that was read:
+- Only its status is changed, and only from offered, or from accepted to revoked. Once the award has
+  been found, neither of those changes is refused.
+- The reply has the status that was asked for. That's saved once, or not at all if the award had it.
 
 **Checked by the database at every commit,** whichever route or copy writes (src/database.stet):
 - No fund is overdrawn, no student is above their cap, and no standing award breaks a restriction.
 - An award keeps its student, fund and amount, and is never deleted or brought back. A balance is
   what was donated less the awards that stand, so a decline can't be refunded twice.
-- No score is added or changed by a member who has declared a conflict with that student.
+- No score is added or changed by a member who has declared a conflict with that student, and no
+  conflict is changed or deleted.
 
-**Only tested:** the ranking, and that a conflicted score drops out of it; who may see and do what;
-the two reports; and races, crashes and retries. The tests compare the server with a plain model, race
-two real copies of it, and match 50,000 applicants against 2,000 funds, which takes a few seconds.
-The scripts in test/ need Python 3 and psql.
+**Only tested:**
+- The SQL that works out balances, needs and places, including that a conflicted score drops out,
+  and the two reports. They're compared with a plain model after each of a series of generated
+  actions (src/model.tests).
+- That matching, the database and the report of eligible students agree on who meets a restriction,
+  and that case and spacing don't matter in a label (src/eligibility.tests).
+- Who may see and do what, and which status each route asks for.
+- That no reply tells a member of a student's finances or another member's scores and conflicts, or
+  tells a student of scores or a classmate's finances (src/secrets.tests). That leaves out how long a
+  reply takes, and what a student can guess from their own offers when money is short.
+- Races, crashes and retries. Matching is raced with each of the model's actions, and a decline with
+  an accept and with a revoke. Only some orders and faults are tried.
+
+The scripts in test/ race two real copies of the server, and match 50,000 applicants against 2,000
+funds, which takes seconds. They need Python 3 and psql.
