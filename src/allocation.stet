@@ -43,11 +43,11 @@ pub spec fn may_have(applicant: Applicant, fund: Fund) -> Bool {
   meets(applicant.profile, fund.restrictions) and not applicant.declined_fund_ids.has(fund.id)
 }
 
-spec fn cents_from(offers: [Offer], fund: Int) -> Int {
+pub spec fn cents_from(offers: [Offer], fund: Int) -> Int {
   offers.sum(offer => if offer.fund == fund { offer.amount.units } else { 0 })
 }
 
-spec fn cents_to(offers: [Offer], applicant: Int) -> Int {
+pub spec fn cents_to(offers: [Offer], applicant: Int) -> Int {
   offers.sum(offer => if offer.applicant == applicant { offer.amount.units } else { 0 })
 }
 
@@ -73,7 +73,7 @@ spec fn are_drawn_in_order(offers: [Offer], ranked: [Applicant], funds: [Fund]) 
   every offer in offers {
     every f in 0..min(offer.fund, funds.size) {
       if offer.applicant < ranked.size and may_have(ranked[offer.applicant], funds[f]) {
-        cents_from(offers, f) == funds[f].balance.units
+        is_used_up_by(offers, f, funds[f].balance, offer.applicant)
       }
     }
   }
@@ -109,7 +109,7 @@ pub fn allocate(ranked: [Applicant], funds: [Fund]) -> List<Offer> {
   // Nobody is left short while money that they may have stays unspent or goes to a lower place.
   claim are_served(result, ranked, funds, ranked.size)
 
-  // Nobody draws on a fund while an earlier one that they may have stays unspent.
+  // Nobody draws on a fund while an earlier one that they may have has money left.
   claim are_drawn_in_order(result, ranked, funds)
 
   var offers = List<Offer>()

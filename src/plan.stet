@@ -1,7 +1,7 @@
 // Takes a matching run from the rows that it read, in any order, to the awards that it will save.
 // The claims here speak of ids and places, so they cover the steps on both sides of `allocate`.
 import sql { Row }
-import ./allocation { Applicant, Fund, is_spent_before, may_have }
+import ./allocation { Applicant, Fund, Offer, cents_from, cents_to, is_spent_before, may_have }
 import ./money { Usd }
 
 pub data NewAward { student_id: Int, fund_id: Int, amount: Usd }
@@ -31,6 +31,12 @@ spec fn draws_on(awards: [NewAward], applicant: Applicant, fund: Fund) -> Bool {
   }
 }
 
+// Whether all of a fund's money went to those in `place` or above.
+spec fn is_gone_by(awards: [NewAward], applicants: [Applicant], fund: Fund, place: Int) -> Bool {
+  cents_spent(awards, fund) == fund.balance.units
+    and every other in applicants { other.place <= place or not draws_on(awards, other, fund) }
+}
+
 pub fn awards_for(applicants: [Applicant], funds: [Fund]) -> List<NewAward> {
   // Each award is for something, and is between an applicant and a fund that they may have.
   claim every award in result {
@@ -53,9 +59,7 @@ pub fn awards_for(applicants: [Applicant], funds: [Fund]) -> List<NewAward> {
     every applicant in applicants {
       every fund in funds {
         if cents_won(result, applicant) < applicant.unmet_need.units and may_have(applicant, fund) {
-          cents_spent(result, fund) == fund.balance.units and every other in applicants {
-            if other.place > applicant.place { not draws_on(result, other, fund) }
-          }
+          is_gone_by(result, applicants, fund, applicant.place)
         }
       }
     }
@@ -69,7 +73,7 @@ pub fn awards_for(applicants: [Applicant], funds: [Fund]) -> List<NewAward> {
           if draws_on(result, applicant, second)
               and is_spent_before(first, second)
               and may_have(applicant, first) {
-            cents_spent(result, first) == first.balance.units
+            is_gone_by(result, applicants, first, applicant.place)
           }
         }
       }
@@ -78,7 +82,32 @@ pub fn awards_for(applicants: [Applicant], funds: [Fund]) -> List<NewAward> {
 
   ranked = applicants.sorted_by(applicant => applicant.place)
   ordered = allocation.in_spending_order(funds)
-  allocation.allocate(ranked, ordered).map(offer => NewAward {
+  prove if have_distinct_ids(applicants, funds) { have_distinct_ids(ranked, ordered) }
+  by_id(allocation.allocate(ranked, ordered), ranked, ordered)
+}
+
+fn by_id(offers: [Offer], ranked: [Applicant], ordered: [Fund]) -> List<NewAward> {
+  proved require every offer in offers {
+    offer.applicant < ranked.size and offer.fund < ordered.size
+  }
+
+  // What's true of a position is true of the id that's there.
+  claim if have_distinct_ids(ranked, ordered) {
+    (every f in 0..ordered.size { cents_spent(result, ordered[f]) == cents_from(offers, f) })
+      and every a in 0..ranked.size { cents_won(result, ranked[a]) == cents_to(offers, a) }
+  }
+
+  claim if have_distinct_ids(ranked, ordered) {
+    every a in 0..ranked.size {
+      every f in 0..ordered.size {
+        if draws_on(result, ranked[a], ordered[f]) {
+          any offer in offers { offer.applicant == a and offer.fund == f }
+        }
+      }
+    }
+  }
+
+  offers.map(offer => NewAward {
     student_id: ranked[offer.applicant].id,
     fund_id: ordered[offer.fund].id,
     amount: offer.amount,
