@@ -1,6 +1,7 @@
 import keys
+import tasks
 import server/scenarios { anonymous }
-import ./helpers { admin, test_keys, with_server, with_token }
+import ./helpers { admin, after_lag, test_keys, with_server, with_token }
 
 with scenarios, Keys, keys.KeyChecks = test_keys()
 
@@ -24,6 +25,19 @@ test "a new token ends the last one" {
     expect with_token("olga", token).get("/accounts").status() == 200
     expect admin().post("/accounts/99/token", "").status() == 404
     expect admin().post("/accounts/1/token", "").text_at("code") == "admin_token"
+  })
+}
+
+test "whoever has an old token can't use it to undo its replacement" {
+  with_server(() => {
+    olga = helpers.add_account("olga", "officer")
+    path = "/accounts/{olga.id}/token"
+    thief = olga.client.with_slow_body(1s)
+    (stolen, replaced) =
+      tasks.all(() => thief.post(path, "\{  }"), () => after_lag(100, () => admin().post(path, "")))
+
+    expect stolen.status() == 401
+    expect with_token("olga", replaced.text_at("token")).get("/accounts").status() == 200
   })
 }
 
