@@ -8,3 +8,7 @@ limits src/main.stet
   // One file says which rows a statement can reach.
   only src/access may use server/tables
   nobody may use db.unchecked
+
+  // The library's callers are only checked before a transaction begins, and a token can be replaced
+  // after that. So a route takes one of src/access's.
+  nobody may use http.Staff.admit, http.MaybeStaff.admit, http.SignedIn.admit, verbs.HasRole.admit
