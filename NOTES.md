@@ -33,6 +33,8 @@ The spec is silent on these. Each has the answer that the program gives today.
 ## Other rules
 - An account has one role for good. Officers don't score or answer awards, but they issue every
   token, so they're trusted not to use other people's.
+- Once a token is replaced, a write that came with it gets 401. One that the database had already
+  begun may still finish, as if it had come just before.
 - The admin's token is only ever the `ADMIN_TOKEN` setting.
 - A student whose other aid is above their cost has a cap of zero.
 - A student has to meet every restriction that a fund has. An empty list restricts nothing, and a

@@ -6,6 +6,7 @@ import json { Json }
 import keys
 import sql { Row }
 import server/auth
+import server/db { Tx }
 import server/http
 import server/row_ids
 import server/tables
@@ -13,46 +14,64 @@ import server/verbs
 
 // ## Callers
 
-// The library knows a role by its position here, and counts the last one as staff.
+// The library knows a role by its position here.
 pub type Role = student | committee | officer
 pub Role is Json
 pub Role is Row
 
-pub type Officer = http.Staff<Text>
+// Whose token a request came with. The admin's is a setting, so it has no stored hash.
+pub type Bearer { account_id: Int, token_hash: [u8; 32]? }
+
+pub type Router = http.Router<Bearer>
 
 // Anyone who is signed in. Their role decides which rows they see.
 pub check User { id: Int, role: Role }
 
-pub User is verbs.Caller<Text> {
+pub User is verbs.Caller<Bearer> {
   checks = []
-  fn admit(take by: http.SignedIn<Text>, _: (), edit _tx: verbs.NoDatabase) -> User {
-    User { id: account_id(by), role: Role.all[by.role] }
+  may_write = false  // since it doesn't call `confirmed_id`
+  fn admit(take by: http.SignedIn<Bearer>, _: (), edit _tx: verbs.NoDatabase) -> User {
+    User { id: by.id.account_id, role: Role.all[by.role] }
+  }
+}
+
+pub check Officer { pub readonly id: Int }
+
+pub Officer is verbs.Caller<Bearer> {
+  checks = ["officer"]
+  role = Int(Role.officer)
+  fn admit(take by: http.SignedIn<Bearer>, _: (), edit tx: Tx) -> Officer {
+    Officer { id: confirmed_id(edit tx, by, :officer) }
   }
 }
 
 pub check Student { pub readonly id: Int }
 
-pub Student is verbs.Caller<Text> {
+pub Student is verbs.Caller<Bearer> {
   checks = ["student"]
-  fn admit(take by: http.SignedIn<Text>, _: (), edit _tx: verbs.NoDatabase) -> Student {
-    if by.role != Int(Role.student) { fail error.forbidden() }
-    Student { id: account_id(by) }
+  fn admit(take by: http.SignedIn<Bearer>, _: (), edit tx: Tx) -> Student {
+    Student { id: confirmed_id(edit tx, by, :student) }
   }
 }
 
 // A member of the committee. An officer isn't one, so those who award money don't also score.
 pub check Member { pub readonly id: Int }
 
-pub Member is verbs.Caller<Text> {
+pub Member is verbs.Caller<Bearer> {
   checks = ["committee"]
-  fn admit(take by: http.SignedIn<Text>, _: (), edit _tx: verbs.NoDatabase) -> Member {
-    if by.role != Int(Role.committee) { fail error.forbidden() }
-    Member { id: account_id(by) }
+  fn admit(take by: http.SignedIn<Bearer>, _: (), edit tx: Tx) -> Member {
+    Member { id: confirmed_id(edit tx, by, :committee) }
   }
 }
 
-fn account_id(caller: http.SignedIn<Text>) -> Int {
-  caller.id.to_int() else panic("sign_in names each caller by their account's id")
+// A token can be replaced after `sign_in` has seen it, so the request's own transaction looks
+// again. It takes no lock, which would let a thief's requests hold the replacement off.
+fn confirmed_id(edit tx: Tx, by: http.SignedIn<Bearer>, role: Role) -> Int {
+  if by.role != Int(role) { fail error.forbidden() }
+  id = by.id.account_id
+  hash = by.id.token_hash else return id
+  tx.one<Int>("select id from {Accounts.rows()} where id = {id} and token_hash = {hash}")
+    else fail error.new(401, "That token has been replaced.", code: "token_replaced")
 }
 
 // The first officer, whom the first migration adds.
@@ -61,20 +80,25 @@ pub const admin_id = 1
 data TokenOwner is Row { id: Int, role: Role }
 
 // The admin's token is a setting. Every other is stored, as its hash.
-pub fn sign_in(request: http.SignInRequest, admin_token: keys.Key) -> auth.SignIn<Text> {
+pub fn sign_in(request: http.SignInRequest, admin_token: keys.Key) -> auth.SignIn<Bearer> {
   proof = auth.verify_key("ADMIN_TOKEN", request.bearer(), admin_token) catch e {
     return auth.key_unavailable(e)
   }
 
   if proof is not none {
-    return auth.by_proof_lookup(proof, _ => :found("{admin_id}", Int(Role.officer)))
+    admin = Bearer { account_id: admin_id, token_hash: none }
+    return auth.by_proof_lookup_with_id(proof, _ => :found(admin, Int(Role.officer)), id_text)
   }
 
-  auth.by_hash(request.bearer(), hash => {
-    owner = Accounts.whole().find_by_token<TokenOwner>("token_hash", hash) else return :unknown
-    :found("{owner.id}", Int(owner.role))
-  })
+  auth.by_hash_with_id(request.bearer(), find_bearer, id_text)
 }
+
+fn find_bearer(take hash: [u8; 32]) -> auth.LookupResult<Bearer> {
+  owner = Accounts.whole().find_by_token<TokenOwner>("token_hash", hash) else return :unknown
+  :found(Bearer { account_id: owner.id, token_hash: hash }, Int(owner.role))
+}
+
+fn id_text(bearer: Bearer) -> Text { "{bearer.account_id}" }
 
 // ## Tables
 

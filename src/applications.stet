@@ -9,7 +9,7 @@ import server/verbs { Verbs }
 import ./access { Applications, Student, User }
 import ./inputs { Paging }
 
-pub fn add_routes(edit router: http.Router<Text>) {
+pub fn add_routes(edit router: access.Router) {
   router.read("GET /applications", list_applications)
   router.change("POST /applications", apply)
 }

@@ -9,7 +9,7 @@ import ./access { Awards, Officer, Student, Table, User }
 import ./inputs { Paging }
 import ./money { Usd }
 
-pub fn add_routes(edit router: http.Router<Text>) {
+pub fn add_routes(edit router: access.Router) {
   router.read("GET /awards", list_awards)
   router.change("POST /awards/:id/accept", accept)
   router.change("POST /awards/:id/decline", decline)

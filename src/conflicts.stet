@@ -3,12 +3,11 @@ import error
 import json { Json }
 import sql { Row }
 import server/db { Page, Tx }
-import server/http
 import server/verbs { Verbs }
 import ./access { Member, User }
 import ./inputs { Paging }
 
-pub fn add_routes(edit router: http.Router<Text>) {
+pub fn add_routes(edit router: access.Router) {
   router.read("GET /conflicts", list_conflicts)
   router.change("PUT /students/:id/conflict", declare)
 }

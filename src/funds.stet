@@ -12,7 +12,7 @@ import ./ledger { Fund }
 import ./money { Amount }
 import ./restrictions { Restrictions }
 
-pub fn add_routes(edit router: http.Router<Text>) {
+pub fn add_routes(edit router: access.Router) {
   router.read("GET /funds", list_funds)
   router.query("GET /funds/:id", find_fund)
   router.change("POST /funds", add_fund)

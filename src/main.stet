@@ -8,7 +8,7 @@ import system
 import server/config
 import server/db { Db }
 import server/http
-import ./access { Role }
+import ./access
 import ./accounts
 import ./applications
 import ./awards
@@ -20,7 +20,7 @@ import ./reports
 import ./scores
 import ./students
 
-fn add_routes(edit router: http.Router<Text>) {
+fn add_routes(edit router: access.Router) {
   accounts.add_routes(edit router)
   funds.add_routes(edit router)
   students.add_routes(edit router)
@@ -45,7 +45,7 @@ pub fn main() {
 
   // The largest body is a fund with 400 labels, all of whose characters are escaped. A full page of
   // such funds takes about as much CPU time as the default limit allows.
-  http_config = http.Config { max_body: 512 << 10, cpu: 2s, staff_role: Int(Role.officer) }
+  http_config = http.Config { max_body: 512 << 10, cpu: 2s }
 
   // Check the settings first, since a migration can't be undone.
   http_config.validate(host)

@@ -16,7 +16,7 @@ import ./scores
 // A run may compare every applicant with every fund, which takes seconds at a large university.
 pub const longest_run = 60s
 
-pub fn add_routes(edit router: http.Router<Text>) {
+pub fn add_routes(edit router: access.Router) {
   router.with(http.Options { cpu: longest_run, time_limit: 5m }, group => {
     group.change("POST /matching", run_matching)
   })

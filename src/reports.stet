@@ -3,14 +3,13 @@ import error
 import json { Json }
 import sql { Row }
 import server/db { Page, Tx }
-import server/http
 import server/verbs { Verbs }
 import ./access { Officer }
 import ./inputs { Paging }
 import ./ledger
 import ./money { Usd }
 
-pub fn add_routes(edit router: http.Router<Text>) {
+pub fn add_routes(edit router: access.Router) {
   router.read("GET /unspent-funds", list_unspent_funds)
   router.query("GET /funds/:id/eligible-students", list_eligible_students)
 }

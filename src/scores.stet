@@ -3,13 +3,12 @@ import error
 import json { Json }
 import sql { Row }
 import server/db { Page, Tx }
-import server/http
 import server/verbs { Verbs }
 import ./access { Member, Officer, User }
 import ./conflicts
 import ./inputs { Paging }
 
-pub fn add_routes(edit router: http.Router<Text>) {
+pub fn add_routes(edit router: access.Router) {
   router.read("GET /scores", list_scores)
   router.change("PUT /applications/:id/score", set_score)
   router.read("GET /ranking", list_ranking)

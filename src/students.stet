@@ -13,7 +13,7 @@ import ./inputs { Name, Paging }
 import ./money { Amount, Usd }
 import ./restrictions { Gpa, Label, stored_label }
 
-pub fn add_routes(edit router: http.Router<Text>) {
+pub fn add_routes(edit router: access.Router) {
   router.read("GET /students", list_students)
   router.query("GET /students/:id", find_student)
   router.change("POST /students", add_student)
