@@ -84,3 +84,22 @@ test "a run that races a conflict counts the score throughout, or not at all" {
     }
   })
 }
+
+test "a run under way doesn't award on a score whose conflict is already on record" {
+  with_server(() => {
+    max = add_account("max", "committee")
+    (ann, bo, fund) = (enroll("ann"), enroll("bo"), add_fund("1000"))
+    _ = [max.score(ann.apply(), 90), max.score(bo.apply(), 80)]
+
+    (matched, listed) = race(
+      () => run_match(),
+      () => {
+        expect max.declare_conflict(ann).status() == 200
+        admin().get("/awards")
+      },
+    )
+
+    expect matched.status() == 200
+    if listed.int_at("items.size") == 0 { expect awards() == ["bo {fund} 1000.00"] }
+  })
+}
