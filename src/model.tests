@@ -425,3 +425,30 @@ test "an action that races matching ends as if one of them came first" (
       or campus.is_explained_by(model, racing.reversed(), replies.reversed(), books)
   })
 }
+
+// A conflict can raise a mean, lower it or leave no score, and so move money to or from anyone.
+test "a conflict that's on record before a run's awards are, comes before that run" (
+  before: Actions,
+  pick: Pick,
+) {
+  set_time_limit(5m)
+  lag = each(0, 30, 60)
+  with_server(() => {
+    var (campus, model) = open_campus()
+
+    // The money is left for the run that's raced.
+    campus.play(edit model, before.filter(action => action is :apply(_) | :score(_, _, _)))
+    (member, student) = model.scores.keys()[pick % model.scores.size]
+    racing: List<Action> = [:conflict(member, student), :run]
+
+    (matched, (declared, shown)) = tasks.all(
+      () => campus.send(model, :run),
+      () => after_lag(lag, () => (campus.send(model, racing[0]), items<AwardRow>("/awards"))),
+    )
+
+    books = shown_books()
+    expect campus.is_explained_by(model, racing, [declared, matched], books)
+      or (shown == books.awards
+        and campus.is_explained_by(model, racing.reversed(), [matched, declared], books))
+  })
+}
