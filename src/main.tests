@@ -21,12 +21,12 @@ test "whatever fails during matching and declining, retries leave exact balances
     officer = admin().with_header("idempotency-key", "first run")
     simulate(() => {
       if officer.post("/matching", "").end is :status(200) {
-        _ = ann.answer(offer_to(ann), "decline")
+        _ = ann.answer(ann.award(1), "decline")
       }
     })
 
     expect officer.post("/matching", "").body == `{"offers":2,"total":1500.00,"unscored":0}`
-    expect ann.answer(offer_to(ann), "decline").status() == 200
+    expect ann.answer(ann.award(1), "decline").status() == 200
     expect awards() == ["bo {fund} 500.00"] and balance(fund) == "1000.00"
   })
 }
@@ -41,11 +41,6 @@ test "a run whose connection goes silent can be retried" {
     expect officer.post("/matching", "").status() == 200
     expect awards() == ["ann {fund} 1000.00"]
   })
-}
-
-fn offer_to(student: Person) -> Int {
-  first = test_db.rows("select id from award where student_id = {student.id}")[0][0]
-  first?.to_int() else panic("an id is a number")
 }
 
 // ## Access
