@@ -10,8 +10,7 @@ The spec is silent on these. Each has the answer that the program gives today.
 - **Is an applicant with no counted score served?** No. They wait for a score, and matching doesn't
   hold money back for them. One counted score is enough.
 - **Does a conflict undo awards that were already made?** No. It changes the ranking for later
-  matching, and an officer can revoke an award if it should go. A run that's already under way when
-  the conflict is declared may still count the score, as if it had finished just before.
+  matching, and an officer can revoke an award if it should go. Until then the student can accept it.
 - **Is a student who declined offered other money?** Yes, from other funds, but never again from
   the fund that they declined.
 - **Are there award years?** No. A database holds one round, with one application for each student.
@@ -43,6 +42,8 @@ The spec is silent on these. Each has the answer that the program gives today.
 - Applicants rank by the mean of their counted scores. A tie goes to whoever applied first.
 - A member's new score replaces their last.
 - A conflict can be declared before the student applies, and can't be taken back.
+- A run goes by the scores and applications as they were when it began, but starts again if a conflict
+  stops a score from counting before the awards are saved.
 - Matching spends the funds with the most kinds of restriction first, and then the oldest. It gives
   partial awards, and doesn't rearrange earlier ones to fit more students in.
 - An offer holds its money, and counts toward the cap, until it's declined or revoked. It never

@@ -235,6 +235,11 @@ pub fn conflicts_seen_by(user: User) -> sql.Rows<Conflicts> {
   }
 }
 
+pub type Recusals {}
+Recusals is tables.Shared { name = "recusals" }
+
+pub fn recusals(_: Officer) -> Table<Recusals> { Recusals.rows() }
+
 pub type Awards {}
 
 Awards is tables.Shared {

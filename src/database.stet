@@ -144,5 +144,22 @@ pub Migrations is db.Schema {
     // A score counts unless its conflict is on record, so losing one would bring the score back.
     db_rules.on_delete("conflict_stays_on_record", "conflict", "false").ignorable(),
     db_rules.on_update("conflict_never_changes", "conflict", "false").ignorable(),
+    // Its one row changes whenever a conflict stops a score from counting, so that a matching run
+    // can tell that its ranking is out of date.
+    db.step(
+      "create_recusals",
+      """
+        create table recusals (id int primary key check (id = 1), total bigint not null);
+        insert into recusals values (1, 0);
+        create function count_recusal() returns trigger language plpgsql as $$
+          begin
+            update recusals set total = total + 1 where exists (select 1 from score
+              where score.student_id = new.student_id and score.member_id = new.member_id);
+            return null;
+          end $$;
+        create trigger count_recusal after insert on conflict
+          for each row execute function count_recusal()
+        """,
+    ).ignorable(),
   ]
 }

@@ -1,6 +1,6 @@
 // An officer runs matching, which offers the money that's left to those who still need it.
 import json { Json }
-import sql
+import sql { Row }
 import server/db { Db, Tx }
 import server/http
 import server/row
@@ -40,6 +40,10 @@ fn run_matching(officer: Officer, edit tx: Tx) -> Outcome {
     last plan.awards_for returned planned and saved.map(each => each.award) == planned
   }
 
+  claim before db.Tx.insert_all<Awards, sql.Everyone, Numbered>(_, _, _, _) {
+    confirm_scores_still_count returned _
+  }
+
   claim if succeeds { db.Tx.insert_all<Awards, sql.Everyone, Numbered> returned _ }
   claim db.Tx.insert_all.calls.size <= 1
   claim never uses Db.write except [db.Tx.insert_all, allow_time_to_compute]
@@ -55,6 +59,7 @@ fn run_matching(officer: Officer, edit tx: Tx) -> Outcome {
   allow_time_to_compute(edit tx, applicants, funds)
   awards = plan.awards_for(applicants, funds)
   last_ids = award_ids.read_last_ids(edit tx, officer)
+  confirm_scores_still_count(edit tx, officer)
   _ = tx.insert_all(access.awards(officer), award_ids.numbered(awards, last_ids))
   Outcome { offers: awards.size, total: awards.sum(award => award.amount), unscored }
 }
@@ -69,6 +74,15 @@ fn read_applicants(edit tx: Tx, officer: Officer) -> List<Applicant> {
     join {scores.standings(officer)} standing on standing.student_id = need.id
     where need.unmet_need > 0
     """)
+}
+
+data Recusals is Row { id: Int, total: Int }
+
+// A run sees the scores as they were when it began. Postgres won't lock a row that has changed
+// since then, so if a conflict has stopped one from counting, the run starts again. A conflict
+// that's declared from here on waits until the run has committed.
+fn confirm_scores_still_count(edit tx: Tx, officer: Officer) {
+  _ = row.required(tx.find_for_update<Recusals>(access.recusals(officer), 1))
 }
 
 // About a tenth of a second's work.
