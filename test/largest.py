@@ -1,9 +1,11 @@
 #!/usr/bin/env python3
 """Sends the largest requests that the limits allow, and matches a large university."""
+import concurrent.futures
 import os
 import subprocess
+import time
 
-from service import ADMIN, call, timed, token_of, with_two_copies
+from service import ADMIN, PORTS, call, is_healthy, timed, token_of, with_two_copies
 
 MOST_MONEY = 10_000_000_000
 WIDE = "\N{GRADUATION CAP}"  # It takes 12 bytes once JSON has escaped it.
@@ -23,6 +25,15 @@ def send_largest_requests():
     call(ADMIN, "PATCH", "/funds/1", fund)
     for path in ["/funds", "/unspent-funds", "/applications", "/funds/1/eligible-students"]:
         assert len(timed(path, lambda: call(ADMIN, "GET", path))["items"]) == 200
+
+
+def match_while_healthy():
+    with concurrent.futures.ThreadPoolExecutor(1) as pool:
+        run = pool.submit(call, ADMIN, "POST", "/matching")
+        while not run.done():
+            assert is_healthy(PORTS[0]), "the server failed its health check during a run"
+            time.sleep(0.2)
+        return run.result()
 
 
 def match_large_university():
@@ -46,7 +57,7 @@ def match_large_university():
     open_fund = {"name": "open", "donated": 250_000_000, "restrictions": {}}
     call(ADMIN, "POST", "/funds", open_fund, 201)
 
-    outcome = timed("matching", lambda: call(ADMIN, "POST", "/matching"))
+    outcome = timed("matching", match_while_healthy)
     assert outcome["total"] == 200 * MOST_MONEY + 250_000_000, outcome
 
 

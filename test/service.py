@@ -41,15 +41,19 @@ def add_account(role):
     return token_of(call(ADMIN, "POST", "/accounts", {"name": role, "role": role}, 201))
 
 
+def is_healthy(port):
+    try:
+        connection = http.client.HTTPConnection("127.0.0.1", port, timeout=5)
+        connection.request("GET", "/healthz")
+        return connection.getresponse().status == 200
+    except OSError:
+        return False
+
+
 def wait_until_up(port):
     for _ in range(600):
-        try:
-            connection = http.client.HTTPConnection("127.0.0.1", port, timeout=5)
-            connection.request("GET", "/healthz")
-            if connection.getresponse().status == 200:
-                return
-        except OSError:
-            pass
+        if is_healthy(port):
+            return
         time.sleep(0.1)
     raise SystemExit("the server didn't start")
 
