@@ -90,8 +90,8 @@ spec fn are_left(balances: [Usd], offers: [Offer], funds: [Fund]) -> Bool {
 }
 
 // `ranked` has the best-scored applicant first. Each in turn draws on the funds, in their order,
-// until their need is met or nothing that they may have is left.
-pub fn allocate(ranked: [Applicant], funds: [Fund]) -> List<Offer> {
+// until their need is met or nothing that they may have is left. `pause` is called before each.
+pub fn allocate(ranked: [Applicant], funds: [Fund], pause: fn()) -> List<Offer> {
   // No offer is empty, breaks a restriction or comes from a fund that the student declined.
   claim every offer in result {
     offer.applicant < ranked.size
@@ -120,6 +120,7 @@ pub fn allocate(ranked: [Applicant], funds: [Fund]) -> List<Offer> {
     invariant are_drawn_in_order(offers, ranked, funds)
     invariant every offer in offers { offer.applicant < a }
 
+    pause()
     var need: Usd = applicant.unmet_need
     for f, fund in funds {
       invariant are_left(balances, offers, funds)

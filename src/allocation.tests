@@ -14,7 +14,7 @@ fn law_fund(id: Int, balance: Amount) -> Fund {
 // Each line has an applicant's position, a fund's id and an amount.
 fn offered(ranked: [Applicant], funds: [Fund]) -> List<Text> {
   ordered = in_spending_order(funds)
-  allocate(ranked, ordered)
+  allocate(ranked, ordered, () => {})
     .map(offer => "{offer.applicant} {ordered[offer.fund].id} {offer.amount}")
 }
 

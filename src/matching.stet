@@ -29,7 +29,7 @@ data Outcome is Json { offers: Int, total: Usd, unscored: Int }
 // commits. If another officer's run gets in first, this one starts again.
 fn run_matching(officer: Officer, edit tx: Tx) -> Outcome {
   // What's saved is the plan for the rows that were read, all of it and once.
-  claim before plan.awards_for(applicants, funds) {
+  claim before plan.awards_for(applicants, funds, _) {
     last read_applicants returned applicants_read
       and applicants == applicants_read
       and last read_funds returned funds_read
@@ -46,7 +46,7 @@ fn run_matching(officer: Officer, edit tx: Tx) -> Outcome {
 
   claim if succeeds { db.Tx.insert_all<Awards, sql.Everyone, Numbered> returned _ }
   claim db.Tx.insert_all.calls.size <= 1
-  claim never uses Db.write except [db.Tx.insert_all, allow_time_to_compute]
+  claim never uses Db.write except [db.Tx.insert_all]
 
   funds = read_funds(edit tx, officer)
   applicants = read_applicants(edit tx, officer)
@@ -56,8 +56,8 @@ fn run_matching(officer: Officer, edit tx: Tx) -> Outcome {
       where score.student_id = application.student_id)
     """))
 
-  allow_time_to_compute(edit tx, applicants, funds)
-  awards = plan.awards_for(applicants, funds)
+  var paused_at = Clock.monotonic()
+  awards = plan.awards_for(applicants, funds, () => pause_if_due(edit tx, edit paused_at))
   last_ids = award_ids.read_last_ids(edit tx, officer)
   confirm_scores_still_count(edit tx, officer)
   _ = tx.insert_all(access.awards(officer), award_ids.numbered(awards, last_ids))
@@ -85,18 +85,13 @@ fn confirm_scores_still_count(edit tx: Tx, officer: Officer) {
   _ = row.required(tx.find_for_update<Recusals>(access.recusals(officer), 1))
 }
 
-// About a tenth of a second's work.
-const many_comparisons = 10_000_000
+// A transaction can't hand its work to another thread, and only waits when it sends a statement. So
+// a long run sends one now and then. That lets the core's other requests in, and keeps the database
+// from ending a transaction that's been silent for 3 s.
+fn pause_if_due(edit tx: Tx, edit paused_at: MonotonicTime) {
+  if Clock.monotonic() - paused_at < 50ms { return }
 
-// The database ends a transaction that's silent for 3 s, so that a lost connection soon gives up
-// its locks. Only a run that may really compute for that long is given more.
-fn allow_time_to_compute(edit tx: Tx, applicants: [Applicant], funds: [Fund]) {
-  each_takes =
-    funds.sum(fund => 1 + fund.restrictions.majors.size + fund.restrictions.counties.size)
-  if applicants.size * each_takes > many_comparisons {
-    milliseconds: Text = "{longest_run.ms()}"
-    _ = tx.execute_one<Text>(
-      "select set_config('idle_in_transaction_session_timeout', {milliseconds}, true)"
-    )
-  }
+  // If this fails, so does the transaction's next statement, and nothing is saved.
+  _ = tx.one<Int>("select 1") catch _ {}
+  paused_at = Clock.monotonic()
 }

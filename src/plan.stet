@@ -37,7 +37,8 @@ spec fn is_gone_by(awards: [NewAward], applicants: [Applicant], fund: Fund, plac
     and every other in applicants { other.place <= place or not draws_on(awards, other, fund) }
 }
 
-pub fn awards_for(applicants: [Applicant], funds: [Fund]) -> List<NewAward> {
+// `pause` is called between applicants, so that a long run can let other work in.
+pub fn awards_for(applicants: [Applicant], funds: [Fund], pause: fn()) -> List<NewAward> {
   // Each award is for something, and is between an applicant and a fund that they may have.
   claim every award in result {
     award.amount > 0 and any applicant in applicants {
@@ -83,7 +84,7 @@ pub fn awards_for(applicants: [Applicant], funds: [Fund]) -> List<NewAward> {
   ranked = applicants.sorted_by(applicant => applicant.place)
   ordered = allocation.in_spending_order(funds)
   prove if have_distinct_ids(applicants, funds) { have_distinct_ids(ranked, ordered) }
-  by_id(allocation.allocate(ranked, ordered), ranked, ordered)
+  by_id(allocation.allocate(ranked, ordered, pause), ranked, ordered)
 }
 
 fn by_id(offers: [Offer], ranked: [Applicant], ordered: [Fund]) -> List<NewAward> {

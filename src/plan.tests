@@ -17,6 +17,6 @@ test "rows in any order give the same awards, by id" {
     NewAward { student_id: 9, fund_id: 3, amount: 10.01 },
     NewAward { student_id: 7, fund_id: 3, amount: 59.99 },
   ]
-  expect awards_for(applicants, funds) == expected
-  expect awards_for(applicants.reversed(), funds.reversed()) == expected
+  expect awards_for(applicants, funds, () => {}) == expected
+  expect awards_for(applicants.reversed(), funds.reversed(), () => {}) == expected
 }
