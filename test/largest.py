@@ -36,6 +36,19 @@ def match_while_healthy():
         return run.result()
 
 
+def execute(statements):
+    subprocess.run(["psql", "-q", os.environ["DATABASE_URL"], "-c", statements], check=True)
+
+
+def match_among_largest_funds():
+    execute("""
+        insert into fund (name, donated, majors, counties, min_gpa)
+          select 'copy', 1, majors, counties, min_gpa from fund, generate_series(1, 4)
+        """)
+    assert timed("matching among the largest funds", match_while_healthy)["unscored"] == 200
+    execute("delete from fund where name = 'copy'")
+
+
 def match_large_university():
     # The rows go straight into the database, since the API would take minutes. No applicant
     # qualifies for the 2,000 small funds, so each is compared with all of them. That takes longer
@@ -53,7 +66,7 @@ def match_large_university():
           select 'small', 1000, array(select generate_series(100, 299)::text), '{}'
           from generate_series(1, 300)
         """
-    subprocess.run(["psql", "-q", os.environ["DATABASE_URL"], "-c", rows], check=True)
+    execute(rows)
     open_fund = {"name": "open", "donated": 250_000_000, "restrictions": {}}
     call(ADMIN, "POST", "/funds", open_fund, 201)
 
@@ -63,6 +76,7 @@ def match_large_university():
 
 def scene():
     send_largest_requests()
+    match_among_largest_funds()
     match_large_university()
 
 
