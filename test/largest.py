@@ -27,15 +27,6 @@ def send_largest_requests():
         assert len(timed(path, lambda: call(ADMIN, "GET", path))["items"]) == 200
 
 
-def match_while_healthy():
-    with concurrent.futures.ThreadPoolExecutor(1) as pool:
-        run = pool.submit(call, ADMIN, "POST", "/matching")
-        while not run.done():
-            assert is_healthy(PORTS[0]), "the server failed its health check during a run"
-            time.sleep(0.2)
-        return run.result()
-
-
 def execute(statements):
     subprocess.run(["psql", "-q", os.environ["DATABASE_URL"], "-c", statements], check=True)
 
@@ -45,7 +36,8 @@ def match_among_largest_funds():
         insert into fund (name, donated, majors, counties, min_gpa)
           select 'copy', 1, majors, counties, min_gpa from fund, generate_series(1, 4)
         """)
-    assert timed("matching among the largest funds", match_while_healthy)["unscored"] == 200
+    outcome = timed("matching among the largest funds", lambda: call(ADMIN, "POST", "/matching"))
+    assert outcome["unscored"] == 200, outcome
     execute("delete from fund where name = 'copy'")
 
 
@@ -70,7 +62,7 @@ def match_large_university():
     open_fund = {"name": "open", "donated": 250_000_000, "restrictions": {}}
     call(ADMIN, "POST", "/funds", open_fund, 201)
 
-    outcome = timed("matching", match_while_healthy)
+    outcome = timed("matching", lambda: call(ADMIN, "POST", "/matching"))
     assert outcome["total"] == 200 * MOST_MONEY + 250_000_000, outcome
 
 
@@ -80,4 +72,14 @@ def scene():
     match_large_university()
 
 
-with_two_copies(scene)
+# The health check fails if any request has held a core for a second.
+def scene_while_healthy():
+    with concurrent.futures.ThreadPoolExecutor(1) as pool:
+        work = pool.submit(scene)
+        while not work.done():
+            assert is_healthy(PORTS[0]), "the server failed its health check"
+            time.sleep(0.2)
+        work.result()
+
+
+with_two_copies(scene_while_healthy)
