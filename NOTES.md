@@ -57,3 +57,5 @@ The spec is silent on these. Each has the answer that the program gives today.
 - An amount is at most $10 billion, and a GPA at most 5. A name has up to 200 characters, a major or
   county 100, and a statement 10,000. A fund lists up to 200 majors and 200 counties. Text with a
   NUL character is refused.
+- A run may use 1 GiB of memory, which holds about 2,000 funds whose lists are as long as they can
+  be. Past that it fails with 500, and saves nothing.

@@ -8,13 +8,13 @@ import ./helpers {
   Person, add_account, add_fund, admin, awards, enroll, refusal_of, run_match, test_keys,
   with_server,
 }
-import ./restrictions { Gpa, Label, Profile, Restrictions, stored_label }
+import ./restrictions { Gpa, Label, Profile, Typed, stored_label }
 
 with scenarios, Keys, keys.KeyChecks = test_keys()
 
 data Details is Json { major: Label, county: Label, gpa: Gpa? }
 
-fn Details.meets(self, asked: Restrictions) -> Bool {
+fn Details.meets(self, asked: Typed) -> Bool {
   profile = Profile { major: stored_label(@major), county: stored_label(@county), gpa: @gpa }
   asked.as_stored().admit(profile)
 }
@@ -27,7 +27,7 @@ fn scored_student(details: Details) -> Person {
   ann
 }
 
-fn expect_one_answer(details: Details, all_asked: [Restrictions]) {
+fn expect_one_answer(details: Details, all_asked: [Typed]) {
   ann = scored_student(details)
   var expected = List<Text>(), matched = List<Text>()
   for asked in all_asked {
@@ -54,10 +54,10 @@ test "matching, the database and the report agree on every mix of restrictions" 
   set_time_limit(5m)
   lists: List<List<Label>> = [[], ["york"], ["kent", "york"]]
   minimums: List<Gpa?> = [none, 0.00, 3.00]
-  var all_asked = List<Restrictions>()
+  var all_asked = List<Typed>()
   for majors in lists {
     for counties in lists {
-      for min_gpa in minimums { all_asked.push(Restrictions { majors, counties, min_gpa }) }
+      for min_gpa in minimums { all_asked.push(Typed { majors, counties, min_gpa }) }
     }
   }
 
@@ -89,7 +89,7 @@ test "matching, the database and the report agree on awkward labels" {
     ("art", "a_t", false),
   )
   details = Details { major: own, county: own, gpa: none }
-  all_asked = [Restrictions { majors: [asked] }, Restrictions { counties: ["kern", asked] }]
+  all_asked = [Typed { majors: [asked] }, Typed { counties: ["kern", asked] }]
   expect all_asked.all(restrictions => details.meets(restrictions) == is_same)
   with_server(() => expect_one_answer(details, all_asked))
 }
@@ -119,9 +119,9 @@ test "matching, the database and the report agree on any labels" (
     }
 
     expect_one_answer(details, [
-      Restrictions { majors: [other], min_gpa },
-      Restrictions { majors: [other, details.major], counties: [details.county, other], min_gpa },
-      Restrictions { counties: [other] },
+      Typed { majors: [other], min_gpa },
+      Typed { majors: [other, details.major], counties: [details.county, other], min_gpa },
+      Typed { counties: [other] },
     ])
   })
 }

@@ -10,7 +10,7 @@ import ./access { Officer }
 import ./inputs { Name, Paging }
 import ./ledger { Fund }
 import ./money { Amount }
-import ./restrictions { Restrictions }
+import ./restrictions
 
 pub fn add_routes(edit router: access.Router) {
   router.read("GET /funds", list_funds)
@@ -28,7 +28,7 @@ fn find_fund(officer: Officer, edit tx: Tx, id: Int) -> Fund {
 }
 
 // `restrictions` has no default, so that a fund is never opened to everyone by an omission.
-data Terms is Json, Row { name: Name, donated: Amount, restrictions: Restrictions }
+data Terms is Json, Row { name: Name, donated: Amount, restrictions: restrictions.Typed }
 
 fn add_fund(officer: Officer, edit tx: Tx, terms: Terms) -> Created<Fund> {
   asked = terms.restrictions.as_stored()
@@ -45,8 +45,12 @@ data StoredTerms is Row { id: Int, terms: Terms }
 
 fn change_fund(officer: Officer, edit tx: Tx, id: Int, patch: http.Patch<Terms>) -> Fund {
   before = error.found(tx.find_for_update<StoredTerms>(access.funds(officer), id))
-  var terms = patch.applied_to(before.terms)
-  terms.restrictions = terms.restrictions.as_stored()
-  tx.save(access.funds(officer), before, StoredTerms { id, terms })
+  terms = patch.applied_to(before.terms)
+  asked = terms.restrictions.as_stored()
+  tx.must_change("""
+    update {access.funds(officer)} set name = {terms.name}, donated = {terms.donated},
+      majors = {asked.majors}::text[], counties = {asked.counties}::text[], min_gpa = {asked.min_gpa}
+    where id = {id}
+    """)
   find_fund(officer, edit tx, id)
 }

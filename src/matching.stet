@@ -17,7 +17,8 @@ import ./scores
 pub const longest_run = 60s
 
 pub fn add_routes(edit router: access.Router) {
-  router.with(http.Options { cpu: longest_run, time_limit: 5m }, group => {
+  // A run holds every fund at once, and one with the most labels takes about 450 KB.
+  router.with(http.Options { cpu: longest_run, memory: 1 << 30, time_limit: 5m }, group => {
     group.change("POST /matching", run_matching)
   })
 }

@@ -13,12 +13,18 @@ pub type Labels = List<Label> where it.size <= 200
 pub type Gpa = Decimal(2) where 0 <= it <= 5
 
 // A student has to meet all three. An empty list admits everyone, and any other admits those who
-// have one of its items.
-pub data Restrictions { majors: Labels = [], counties: Labels = [], min_gpa: Gpa? = none }
+// have one of its items. The labels are as they're stored, and are plain Text, since checking each
+// as a Label would take most of the time of reading a fund.
+pub data Restrictions { majors: List<Text> = [], counties: List<Text> = [], min_gpa: Gpa? = none }
 pub Restrictions is Json
 pub Restrictions is Row
 
-pub fn Restrictions.as_stored(self) -> Restrictions {
+// Restrictions as an officer types them.
+pub data Typed { majors: Labels = [], counties: Labels = [], min_gpa: Gpa? = none }
+pub Typed is Json
+pub Typed is Row
+
+pub fn Typed.as_stored(self) -> Restrictions {
   Restrictions {
     majors: @majors.map(major => stored_label(major)),
     counties: @counties.map(county => stored_label(county)),
@@ -46,7 +52,7 @@ pub fn Restrictions.admit(self, student: Profile) -> Bool {
   allows(@majors, student.major) and allows(@counties, student.county)
 }
 
-fn allows(labels: [Label], label: Str) -> Bool {
+fn allows(labels: [Text], label: Str) -> Bool {
   labels.is_empty() or labels.any(allowed => allowed == label)
 }
 
