@@ -41,6 +41,16 @@ fn run_matching(officer: Officer, edit tx: Tx) -> Outcome {
     last plan.awards_for returned planned and saved.map(each => each.award) == planned
   }
 
+  // The ids follow on from those that were read, and no row is skipped for having a used one.
+  claim before award_ids.numbered(_, last_ids) {
+    last award_ids.read_last_ids returned ids_read and last_ids == ids_read
+  }
+
+  claim before db.Tx.insert_all<Awards, sql.Everyone, Numbered>(_, _, saved, on_conflict) {
+    last award_ids.numbered returned rows and saved == rows and on_conflict is none
+  }
+
+  // Nothing is saved without asking whether a conflict has been declared meanwhile.
   claim before db.Tx.insert_all<Awards, sql.Everyone, Numbered>(_, _, _, _) {
     confirm_scores_still_count returned _
   }
