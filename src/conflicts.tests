@@ -1,4 +1,5 @@
 import keys
+import tasks
 import server/scenarios
 import ./helpers { add_account, admin, enroll, race, refusal_of, test_keys, with_server }
 
@@ -69,5 +70,18 @@ test "a score that races its member's conflict never counts" {
     expect scored.status()
       == if admin().get("/scores").int_at("items.size") == 1 { 200 } else { 403 }
     expect admin().get("/ranking").int_at("items.size") == 0
+  })
+}
+
+test "members who withdraw their scores at once are all recorded" {
+  with_server(() => {
+    ann = enroll("ann")
+    id = ann.apply()
+    members = ["max", "mia", "mo"].map(name => add_account(name, "committee"))
+    for member in members { _ = member.score(id, 50) }
+
+    statuses =
+      simulate(only: [], () => tasks.map_index(3, i => members[i].declare_conflict(ann).status()))
+    expect statuses == [200, 200, 200] and admin().get("/ranking").int_at("items.size") == 0
   })
 }
