@@ -12,7 +12,20 @@ The spec is silent on these. Each has the answer that the program gives today.
 - **Does a conflict undo awards that were already made?** No. It changes the ranking for later
   matching, and an officer can revoke an award if it should go. Until then the student can accept it.
 - **Is a student who declined offered other money?** Yes, from other funds, but never again from
-  the fund that they declined.
+  the fund that they declined. So someone who declines a fund's last cent misses a later gift to it,
+  which goes to lower scores, and no officer can undo that. The alternative is to offer new gifts.
+- **Can a student be taken out of the round?** Only by lowering their cap to what they hold.
+  Otherwise the next run offers a revoked award's money straight back to them.
+- **Should matching rearrange awards to place more money?** It doesn't. If Ann qualifies for two
+  funds and Bo for one, she may get his, leaving him with nothing while her other fund is unspent.
+- **Are "St. Mary's" and "St. Mary’s" one county?** No, and nor are two that differ in the spaces
+  between words. A student is then passed over with no warning. The alternative is a list of known
+  majors and counties, with any other refused.
+- **Should officers be trusted with everyone's tokens?** They are. Any officer can issue a member's
+  token and score with it, or add another officer, and an account can't be closed. So after an
+  officer's token is stolen, check the accounts and replace the other tokens too.
+- **Is there a limit on how often someone may write?** No. Each write with a new `Idempotency-Key`
+  keeps about 500 bytes for a day, so one signed-in client could add gigabytes in that time.
 - **Are there award years?** No. A database holds one round, with one application for each student.
 
 ## Rules that must always hold
@@ -30,8 +43,7 @@ The spec is silent on these. Each has the answer that the program gives today.
    what they can guess from which funds they're offered, and how much.
 
 ## Other rules
-- An account has one role for good. Officers don't score or answer awards, but they issue every
-  token, so they're trusted not to use other people's.
+- An account has one role for good. Officers don't score or answer awards.
 - Once a token is replaced, a write that came with it gets 401. One that the database had already
   begun may still finish, as if it had come just before.
 - The admin's token is only ever the `ADMIN_TOKEN` setting.
@@ -42,10 +54,11 @@ The spec is silent on these. Each has the answer that the program gives today.
 - Applicants rank by the mean of their counted scores. A tie goes to whoever applied first.
 - A member's new score replaces their last.
 - A conflict can be declared before the student applies, and can't be taken back.
-- A run goes by the scores and applications as they were when it began, but starts again if a conflict
-  stops a score from counting before the awards are saved.
+- A run goes by the scores and applications as they were when it began, but starts again if a
+  conflict stops a score from counting before the awards are saved. If other writes keep making it
+  start again, they wait while it runs alone, for up to 15 s each.
 - Matching spends the funds with the most kinds of restriction first, and then the oldest. It gives
-  partial awards, and doesn't rearrange earlier ones to fit more students in.
+  partial awards.
 - An offer holds its money, and counts toward the cap, until it's declined or revoked. It never
   expires, and a later run doesn't take it back for a better-scored applicant.
 - Money that comes back is only offered again when an officer next runs matching. A revoked award's

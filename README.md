@@ -37,7 +37,7 @@ starts, and several copies can share one.
 | `POST /accounts/:id/token` | Officers | Shows a new token once, and ends the last one |
 | `POST /students`, `PATCH /students/:id` | Officers | `name`, `major`, `county`, `cost_of_attendance`, `other_aid` and an optional `gpa`. The student's id is also their account's |
 | `GET /students`, `GET /students/:id` | Officers, or a student for their own | Shows the `need_cap` too |
-| `POST /funds`, `PATCH /funds/:id` | Officers | `name`, `donated`, and `restrictions`, which may have `majors`, `counties` and `min_gpa`. For a new gift, raise `donated` |
+| `POST /funds`, `PATCH /funds/:id` | Officers | `name`, `donated`, and `restrictions`, which may have `majors`, `counties` and `min_gpa`. A PATCH keeps any that it leaves out, so lift one with `[]` or a `null` minimum. For a new gift, raise `donated` |
 | `GET /funds`, `GET /funds/:id` | Officers | Shows the `balance` too |
 | `POST /applications` | Students | An optional `statement` |
 | `GET /applications` | Officers, the committee, or a student for their own | |
@@ -61,8 +61,9 @@ sent again with the same `Idempotency-Key` header isn't done twice, except that 
 A proof here knows which values a statement is given, but not what the database does with them. So
 each one starts at the rows that were read, and stops at the call that saves.
 
-**Proved of a matching run** (src/plan.stet and src/matching.stet), whatever balances, needs and
-places in the ranking it reads, and in whatever order, as long as no student or fund is read twice:
+**Proved of a matching run** (src/plan.stet and src/matching.stet), whatever balances, needs,
+declines and places in the ranking it reads, and in whatever order, as long as no student or fund is
+read twice:
 - Each award meets its fund's restrictions, and isn't from a fund that the student declined.
 - The awards take no more from a fund than its balance, and give nobody more than their unmet need.
 - If an applicant is left short, every fund that they could have had is used up, and none of it goes
@@ -85,12 +86,14 @@ places in the ranking it reads, and in whatever order, as long as no student or 
   conflict is changed or deleted.
 
 **Only tested:**
-- The SQL that works out balances, needs and places, including that a conflicted score drops out,
-  and the two reports. They're compared with a plain model after each of a series of generated
-  actions (src/model.tests).
+- The SQL that works out balances, needs, declines and places, including that a conflicted score
+  drops out, the two reports, and the totals in a run's reply. They're compared with a plain model
+  after each of a series of generated actions (src/model.tests).
+- That a run starts again if a conflict is declared while it's under way.
 - That matching, the database and the report of eligible students agree on who meets a restriction,
   and that case and spacing don't matter in a label (src/eligibility.tests).
-- Who may see and do what, and which status each route asks for.
+- Who may see and do what, which status each route asks for, and that a write is refused once its
+  token has been replaced.
 - That no reply tells a member of a student's finances or another member's scores and conflicts, or
   tells a student of scores or a classmate's finances (src/secrets.tests). That leaves out how long a
   reply takes, and what a student can guess from their own offers when money is short.
@@ -98,4 +101,4 @@ places in the ranking it reads, and in whatever order, as long as no student or 
   an accept and with a revoke. Only some orders and faults are tried.
 
 The scripts in test/ race two real copies of the server, and match 50,000 applicants against 2,000
-funds, which takes seconds. They need Python 3 and psql.
+funds, which takes seconds and mustn't fail the health check. They need Python 3 and psql.
