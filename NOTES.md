@@ -56,7 +56,7 @@ The spec is silent on these. Each has the answer that the program gives today.
 - A conflict can be declared before the student applies, and can't be taken back.
 - A run goes by the scores and applications as they were when it began, but starts again if a
   conflict stops a score from counting before the awards are saved. If other writes keep making it
-  start again, they wait while it runs alone, for up to 15 s each.
+  start again, they wait while it runs alone, for up to about 15 s each.
 - Matching spends the funds with the most kinds of restriction first, and then the oldest. It gives
   partial awards.
 - An offer holds its money, and counts toward the cap, until it's declined or revoked. It never
