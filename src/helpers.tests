@@ -111,3 +111,12 @@ pub fn awards() -> List<Text> {
     """)
     .map(row => row[0] else panic("none of its parts can be null"))
 }
+
+// Each line has a student's name, their unmet need and their stage.
+pub fn eligible_for(fund_id: Int) -> List<Text> {
+  listed = admin().get("/funds/{fund_id}/eligible-students")
+  List.filled_by(listed.int_at("items.size"), i => {
+    name = listed.text_at("items.{i}.name")
+    "{name} {listed.json_at("items.{i}.unmet_need")} {listed.text_at("items.{i}.stage")}"
+  })
+}

@@ -1,16 +1,10 @@
 import keys
 import server/scenarios
-import ./helpers { add_account, add_fund, admin, enroll, run_match, test_keys, with_server }
+import ./helpers {
+  add_account, add_fund, admin, eligible_for, enroll, run_match, test_keys, with_server,
+}
 
 with scenarios, Keys, keys.KeyChecks = test_keys()
-
-fn eligible_for(fund_id: Int) -> List<Text> {
-  listed = admin().get("/funds/{fund_id}/eligible-students")
-  List.filled_by(listed.int_at("items.size"), i => {
-    name = listed.text_at("items.{i}.name")
-    "{name} {listed.json_at("items.{i}.unmet_need")} {listed.text_at("items.{i}.stage")}"
-  })
-}
 
 test "officers see which funds have money left" {
   with_server(() => {
