@@ -27,7 +27,7 @@ pub fn admin() -> TestClient { with_token("admin", admin_token) }
 
 pub data Person { id: Int, client: TestClient }
 
-fn signed_in(name: Str, id: Int) -> Person {
+pub fn signed_in(name: Str, id: Int) -> Person {
   Person { id, client: with_token(name, admin().post("/accounts/{id}/token", "").text_at("token")) }
 }
 
@@ -55,6 +55,9 @@ pub fn enroll(
     """
   signed_in(name, admin().post("/students", body).int_at("id"))
 }
+
+// An officer corrects this student's record.
+pub fn Person.correct(self, change: Str) -> Reply { admin().patch("/students/{@id}", change) }
 
 // Returns the application's id.
 pub fn Person.apply(self) -> Int { @client.post("/applications", "\{}").int_at("id") }

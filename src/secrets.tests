@@ -19,8 +19,6 @@ fn scored_round() -> Round {
   Round { ann, bo, cy, max, mia }
 }
 
-fn Person.correct(self, change: Str) -> Reply { admin().patch("/students/{@id}", change) }
-
 fn then_match(reply: Reply) -> Reply {
   expect reply.status() == 200 and run_match().status() == 200
   reply

@@ -3,13 +3,16 @@
 import json
 import keys
 import sql
-import server/scenarios
+import unicode
+import server/scenarios { start, wait_for }
 import server/test_db
 import ./database
 import ./helpers {
-  add_account, add_fund, admin, awards, eligible_for, enroll, run_match, test_keys, with_server,
+  add_account, add_fund, admin, awards, eligible_for, enroll, refusal_of, run_match, signed_in,
+  test_keys, with_server,
 }
 import ./main
+import ./restrictions { Restrictions }
 
 with scenarios, Keys, keys.KeyChecks = test_keys()
 
@@ -88,4 +91,106 @@ test "counties that are already saved needn't be typed again, and no award chang
     expect awards() == ["bo 1 1000.00"]
     expect run_match().int_at("offers") == 1 and awards() == ["ann 1 1000.00", "bo 1 1000.00"]
   })
+}
+
+// ## Any spelling, saved at any time
+
+const apostrophes: List<Text> = ["'", "\u{2018}", "\u{2019}", "\u{2bb}", "\u{2bc}"]
+
+// Whatever is dropped at the ends.
+fn white_space() -> List<Text> {
+  var found = List<Text>()
+  for code in 0..0x10000 {
+    char = Char.of(u32(code)) else continue
+    if unicode.trim("{char}").is_empty() { found.push("{char}") }
+  }
+
+  found
+}
+
+const spaces = white_space()
+
+// A piece of a label, as it should be shown and as someone might type it.
+table Piece  | shown: Str {
+  letter     | "é"
+  apostrophe | "'"
+  word       | " a"
+}
+
+type Way = Int where 0 <= it <= 49
+
+fn Piece.typed(self, way: Way) -> Text {
+  match self {
+    :letter => ["é", "É", "e\u{301}"][way % 3]
+    :apostrophe => apostrophes[way % apostrophes.size]
+    :word => spaces[way % spaces.size] + spaces[way / 7].repeat(way % 3) + "a"
+  }
+}
+
+// Each piece, with how the donor and the student typed it.
+type Spellings = List<(Piece, Way, Way)> where it.size <= 30
+
+fn save_as_earlier_release(asked: Str, own: Str) {
+  (old_asked, old_own) = (unicode.name_key(asked), unicode.name_key(own))
+  expect refusal_of("""
+    with accounts as (insert into account (name, role) values ('ann', 'student')),
+      funds as (insert into fund (name, donated, majors, counties)
+        values ('Fund', 1000, array['zoo', {old_asked}], array[{old_asked}, 'inyo']))
+    insert into student (id, name, major, county, cost_of_attendance, other_aid)
+      values (2, 'ann', {old_own}, {old_own}, 1000, 0)
+    """)
+    == "it was saved"
+}
+
+// Ann and fund 1 are from before the upgrade, and Bo and fund 2 from after it. Each student should
+// meet both funds' restrictions.
+fn expect_same_label(asked: Str, own: Str, shown: Str) {
+  test_db.run(main.main, database.Migrations.steps[..earlier_steps], autostart: false, () => {
+    save_as_earlier_release(asked, own)
+    start([])
+    wait_for(1m, () => admin().get("/healthz").end is :status(200))
+    restrictions = json.encode(Restrictions { majors: ["zoo", asked], counties: [asked, "inyo"] })
+    _ = add_fund("1000", restrictions)
+    (ann, bo) = (signed_in("ann", 2), enroll("bo"))
+    expect bo.correct(json.object().put("major", own).put("county", own).finish()).status() == 200
+    max = add_account("max", "committee")
+    _ = [max.score(bo.apply(), 90), max.score(ann.apply(), 60)]
+
+    for fund in [1, 2] {
+      expect eligible_for(fund) == ["ann 1000.00 ready", "bo 1000.00 ready"]
+      expect admin().get("/funds/{fund}").json_at("restrictions")
+        == json.encode(Restrictions { majors: ["zoo", shown], counties: [shown, "inyo"] })
+    }
+
+    expect run_match().status() == 200 and awards() == ["ann 2 1000.00", "bo 1 1000.00"]
+    for student in [ann, bo] {
+      record = admin().get("/students/{student.id}")
+      expect record.text_at("major") == shown and record.text_at("county") == shown
+
+      retyped = json.object().put("major", asked).put("county", asked).finish()
+      expect student.correct(retyped).body == record.body
+      expect student.correct(json.object().put("county", "{own}s").finish()).status() == 409
+    }
+  })
+}
+
+test "a label is the same however it was typed, and whenever it was saved" (pieces: Spellings) {
+  set_time_limit(5m)
+  var asked = "x", own = "X", shown = "x"
+  for (piece, donors_way, students_way) in pieces {
+    asked.add(piece.typed(donors_way))
+    own.add(piece.typed(students_way))
+    shown.add(piece.shown)
+  }
+
+  expect_same_label(asked, own, shown)
+}
+
+// The last letter has an apostrophe in it, which only comes out as it's put in lower case.
+test "every apostrophe and every kind of white space counts as the plain one" {
+  expect_same_label(
+    "x{spaces.join("x")}x{apostrophes.join("")}\u{149}",
+    "x{" x".repeat(spaces.size - 1)}{spaces.join("")}x''''''n",
+    "x{" x".repeat(spaces.size)}''''''n",
+  )
 }
