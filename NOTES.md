@@ -18,9 +18,6 @@ The spec is silent on these. Each has the answer that the program gives today.
   Otherwise the next run offers a revoked award's money straight back to them.
 - **Should matching rearrange awards to place more money?** It doesn't. If Ann qualifies for two
   funds and Bo for one, she may get his, leaving him with nothing while her other fund is unspent.
-- **Are "St. Mary's" and "St. Mary’s" one county?** No, and nor are two that differ in the spaces
-  between words. A student is then passed over with no warning. The alternative is a list of known
-  majors and counties, with any other refused.
 - **Should officers be trusted with everyone's tokens?** They are. Any officer can issue a member's
   token and score with it, or add another officer, and an account can't be closed. So after an
   officer's token is stolen, check the accounts and replace the other tokens too.
@@ -41,6 +38,8 @@ The spec is silent on these. Each has the answer that the program gives today.
 7. Only a student answers their own awards, and only they and the officers see their finances.
 8. Members learn nothing of each other's scores or conflicts. Students learn nothing of any, beyond
    what they can guess from which funds they're offered, and how much.
+9. Matching, the list of eligible students and the check on corrections agree on who meets a
+   restriction, however its apostrophes and spaces were typed, and whenever it was saved.
 
 ## Other rules
 - An account has one role for good. Officers don't score or answer awards.
@@ -50,7 +49,6 @@ The spec is silent on these. Each has the answer that the program gives today.
 - A student whose other aid is above their cost has a cap of zero.
 - A student has to meet every restriction that a fund has. An empty list restricts nothing, and a
   student with no GPA doesn't meet a minimum.
-- Majors and counties are compared, stored and shown in lower case, with no spaces at either end.
 - Applicants rank by the mean of their counted scores. A tie goes to whoever applied first.
 - A member's new score replaces their last.
 - A conflict can be declared before the student applies, and can't be taken back.
@@ -67,8 +65,8 @@ The spec is silent on these. Each has the answer that the program gives today.
   and so on, and a list of awards goes by student. Awards from before this rule keep their ids.
 - A student's answer is final. Sending the same one again succeeds and changes nothing, and the
   other one gets 409.
-- An amount is at most $10 billion, and a GPA at most 5. A name has up to 200 characters, a major or
-  county 100, and a statement 10,000. A fund lists up to 200 majors and 200 counties. Text with a
-  NUL character is refused.
+- An amount is at most $10 billion, and a GPA at most 5. A name has up to 200 characters, and a
+  statement 10,000. A fund lists up to 200 majors and 200 counties. Text with a NUL character is
+  refused.
 - A run may use 1 GiB of memory, which holds about 2,000 funds whose lists are as long as they can
   be. Past that it fails with 500, and saves nothing.

@@ -57,6 +57,11 @@ Amounts are JSON numbers, in dollars with up to two places. A list has up to 200
 to pass as `?after=` if there are more. An error has an `error` and sometimes a `code`. A write that's
 sent again with the same `Idempotency-Key` header isn't done twice, except that it issues a new token.
 
+A major or a county is compared, stored and shown in one form, which has up to 100 characters. That's
+in lower case, with no white space at either end, one plain space between words, and a straight
+apostrophe for any of ‘ ’ ʻ and ʼ. Nothing more is guessed: "St Marys" is another county than
+"St. Mary's", and its students don't qualify for that county's funds.
+
 ## How sure it is
 A proof here knows which values a statement is given, but not what the database does with them. So
 each one starts at the rows that were read, and stops at the call that saves.
@@ -84,14 +89,17 @@ read twice:
   what was donated less the awards that stand, so a decline can't be refunded twice.
 - No score is added or changed by a member who has declared a conflict with that student, and no
   conflict is changed or deleted.
+- No major or county is saved with one of those four apostrophes, or with any white space but single
+  plain spaces.
 
 **Only tested:**
 - The SQL that works out balances, needs, declines and places, including that a conflicted score
   drops out, the two reports, and the totals in a run's reply. They're compared with a plain model
   after each of a series of generated actions (src/model.tests).
 - That a run starts again if a conflict is declared while it's under way.
-- That matching, the database and the report of eligible students agree on who meets a restriction,
-  and that case and spacing don't matter in a label (src/eligibility.tests).
+- That matching, the database and the report of eligible students agree on who meets a restriction
+  (src/eligibility.tests), and that case, apostrophes and spacing don't matter in a label, even one
+  that an earlier release saved (src/spelling.tests).
 - Who may see and do what, which status each route asks for, and that a write is refused once its
   token has been replaced.
 - That no reply tells a member of a student's finances or another member's scores and conflicts, or

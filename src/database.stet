@@ -161,5 +161,47 @@ pub Migrations is db.Schema {
           for each row execute function count_recusal()
         """,
     ).ignorable(),
+    // Does to a label's apostrophes and white space what `restrictions.stored_label` does.
+    db.step(
+      "create_tidy_label",
+      """
+        create function tidy_label(label text) returns text language sql immutable
+          return regexp_replace(
+            regexp_replace(label, '[\\u2018\\u2019\\u02bb\\u02bc]', '''', 'g'),
+            '[\\t-\\r \\u0085\\u00a0\\u1680\\u2000-\\u200a\\u2028\\u2029\\u202f\\u205f\\u3000]+', ' ', 'g')
+        """,
+    ),
+    // These two come before the saved labels are tidied, so that an older copy that's still serving
+    // can't add one that's missed.
+    db.step(
+      "student_labels_are_tidy",
+      """
+        alter table student add constraint student_labels_are_tidy
+          check (major = tidy_label(major) and county = tidy_label(county)) not valid
+        """,
+    ),
+    db.step(
+      "fund_labels_are_tidy",
+      """
+        alter table fund add constraint fund_labels_are_tidy
+          check (array_to_string(majors || counties, ',')
+            = tidy_label(array_to_string(majors || counties, ','))) not valid
+        """,
+    ),
+    // Both tables change in one transaction, or an award would break its restrictions in between.
+    db.step(
+      "tidy_saved_labels",
+      """
+        update student set major = tidy_label(major), county = tidy_label(county)
+          where major <> tidy_label(major) or county <> tidy_label(county);
+        update fund set
+          majors = array(select tidy_label(label)
+            from unnest(majors) with ordinality as listed (label, place) order by place),
+          counties = array(select tidy_label(label)
+            from unnest(counties) with ordinality as listed (label, place) order by place)
+          where exists (select 1 from unnest(majors || counties) label
+            where label <> tidy_label(label))
+        """,
+    ).block_rollback(),
   ]
 }

@@ -34,6 +34,19 @@ test "the database itself refuses an award that breaks a rule" {
   })
 }
 
+test "the database itself refuses a label whose apostrophes or spaces were left as typed" {
+  with_server(() => {
+    _ = ready_to_match()
+    for label in ["mary’s", "san  luis", "san\u{a0}luis"] {
+      expect refusal_of("update student set major = {label}").contains("labels_are_tidy")
+      expect refusal_of("update student set county = {label}").contains("labels_are_tidy")
+      expect refusal_of("update fund set majors = array['art', {label}]")
+        .contains("labels_are_tidy")
+      expect refusal_of("update fund set counties = array[{label}]").contains("labels_are_tidy")
+    }
+  })
+}
+
 test "a correction is refused if it would put an award outside the rules" {
   with_server(() => {
     (ann, fund) = ready_to_match()

@@ -87,6 +87,11 @@ test "matching, the database and the report agree on awkward labels" {
     ("o'brien \\ \"x\"", "O'Brien \\ \"X\"", true),
     ("art", "%", false),
     ("art", "a_t", false),
+    ("st. mary's", "St Marys", false),
+    ("de kalb", "dekalb", false),
+    ("mary's", "mary`s", false),
+    ("mary\u{b4}s", "mary\u{2032}s", false),
+    ("san luis", "san\u{200b}luis", false),
   )
   details = Details { major: own, county: own, gpa: none }
   all_asked = [Typed { majors: [asked] }, Typed { counties: ["kern", asked] }]

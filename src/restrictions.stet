@@ -3,11 +3,22 @@ import json { Json }
 import sql { Row }
 import unicode
 
-// A major or a county. It's stored as its key, so that "Kern " and "kern" are the same county.
-pub type Label = Text
-  where 1 <= unicode.name_key(it).char_count() <= 100, "must have 1 to 100 characters"
+// A major or a county. It's stored as its key, so that " St.  Mary’s" and "st. mary's" are the same
+// county.
+pub type Label = Text where 1 <= label_key(it).char_count() <= 100, "must have 1 to 100 characters"
 
-pub fn stored_label(label: Label) -> Label { unicode.name_key(label) }
+pub fn stored_label(label: Label) -> Label { label_key(label) }
+
+// Case comes first, since folding it can bring out an apostrophe, as in ŉ. The database's
+// `tidy_label` has to agree with the steps after that.
+fn label_key(typed: Str) -> Text {
+  var key = unicode.words(unicode.name_key(typed)).join(" ")
+  for apostrophe in ["\u{2018}", "\u{2019}", "\u{2bb}", "\u{2bc}"] {
+    key = key.replace(apostrophe, "'")
+  }
+
+  key
+}
 
 pub type Labels = List<Label> where it.size <= 200
 pub type Gpa = Decimal(2) where 0 <= it <= 5
