@@ -1,29 +1,7 @@
 # Notes
 
 ## Open questions
-The spec is silent on these. Each has the answer that the program gives today.
-
-- **What if a correction would put an award outside the rules,** as when a student wins outside aid
-  or changes major? The correction is refused. An officer revokes the award first, which returns
-  its money, and then corrects the record and runs matching again. The spec has no revoking, but
-  without it the record could never be corrected.
-- **Is an applicant with no counted score served?** No. They wait for a score, and matching doesn't
-  hold money back for them. One counted score is enough.
-- **Does a conflict undo awards that were already made?** No. It changes the ranking for later
-  matching, and an officer can revoke an award if it should go. Until then the student can accept it.
-- **Is a student who declined offered other money?** Yes, from other funds, but never again from
-  the fund that they declined. So someone who declines a fund's last cent misses a later gift to it,
-  which goes to lower scores, and no officer can undo that. The alternative is to offer new gifts.
-- **Can a student be taken out of the round?** Only by lowering their cap to what they hold.
-  Otherwise the next run offers a revoked award's money straight back to them.
-- **Should matching rearrange awards to place more money?** It doesn't. If Ann qualifies for two
-  funds and Bo for one, she may get his, leaving him with nothing while her other fund is unspent.
-- **Should officers be trusted with everyone's tokens?** They are. Any officer can issue a member's
-  token and score with it, or add another officer, and an account can't be closed. So after an
-  officer's token is stolen, check the accounts and replace the other tokens too.
-- **Is there a limit on how often someone may write?** No. Each write with a new `Idempotency-Key`
-  keeps about 500 bytes for a day, so one signed-in client could add gigabytes in that time.
-- **Are there award years?** No. A database holds one round, with one application for each student.
+None.
 
 ## Rules that must always hold
 1. A donor's money only goes to students who meet the donor's restrictions.
@@ -40,27 +18,48 @@ The spec is silent on these. Each has the answer that the program gives today.
    what they can guess from which funds they're offered, and how much.
 9. Matching, the list of eligible students and the check on corrections agree on who meets a
    restriction, however its apostrophes and spaces were typed, and whenever it was saved.
+10. Once an officer has been told that a student is withdrawn, no new offer is made to them while
+    they stay so, even by a run that was already under way.
 
 ## Other rules
+- A database holds one round, with one application for each student.
 - An account has one role for good. Officers don't score or answer awards.
+- Officers are trusted with everyone's tokens: any officer can issue a member's token and score with
+  it, or add another officer. An account can't be closed, so replacing its token is how to shut
+  someone out.
 - Once a token is replaced, a write that came with it gets 401. One that the database had already
   begun may still finish, as if it had come just before.
 - The admin's token is only ever the `ADMIN_TOKEN` setting.
+- There's no rate limit. Each write with a new `Idempotency-Key` keeps about 500 bytes for a day.
+- A correction that would put an award outside the rules is refused. An officer revokes the award
+  first, which returns its money, and then corrects the record.
+- Matching offers a withdrawn student nothing, and doesn't count them in `unscored`. They aren't
+  among any fund's eligible students, and money that they could have had goes to the next applicant.
+- A withdrawn student keeps their cap, application, scores, place in the ranking and awards, which
+  can still be accepted, declined and revoked. Once they're no longer withdrawn they're in the next
+  run as usual, and nothing is taken back from anyone.
 - A student whose other aid is above their cost has a cap of zero.
 - A student has to meet every restriction that a fund has. An empty list restricts nothing, and a
   student with no GPA doesn't meet a minimum.
 - Applicants rank by the mean of their counted scores. A tie goes to whoever applied first.
+- An applicant with no counted score waits for one, and matching holds no money back for them. One
+  counted score is enough, and a score of 0 is a score.
 - A member's new score replaces their last.
-- A conflict can be declared before the student applies, and can't be taken back.
+- A conflict can be declared before the student applies, and can't be taken back. It undoes no
+  award, and an offer that was made before it can still be accepted.
 - A run goes by the scores and applications as they were when it began, but starts again if a
-  conflict stops a score from counting before the awards are saved. If other writes keep making it
-  start again, they wait while it runs alone, for up to about 15 s each.
+  conflict stops a score from counting, or a student is withdrawn, before the awards are saved. If
+  other writes keep making it start again, they wait while it runs alone, for up to about 15 s each.
 - Matching spends the funds with the most kinds of restriction first, and then the oldest. It gives
   partial awards.
+- Matching doesn't rearrange awards to place more money. If Ann qualifies for two funds and Bo for
+  one, she may get his, leaving him with nothing while her other fund is unspent.
 - An offer holds its money, and counts toward the cap, until it's declined or revoked. It never
   expires, and a later run doesn't take it back for a better-scored applicant.
 - Money that comes back is only offered again when an officer next runs matching. A revoked award's
-  student is considered again, for the same fund too.
+  student is considered again, for the same fund too, unless they're withdrawn.
+- A student who declined is offered other funds' money, but never that fund's again, even after a
+  new gift to it.
 - Each student's awards are numbered apart from everyone else's, so student 7's are 7000001, 7000002
   and so on, and a list of awards goes by student. Awards from before this rule keep their ids.
 - A student's answer is final. Sending the same one again succeeds and changes nothing, and the
