@@ -35,7 +35,7 @@ starts, and several copies can share one.
 |-|-|-|
 | `POST /accounts`, `GET /accounts` | Officers | `name`, and a `role` of `officer` or `committee` |
 | `POST /accounts/:id/token` | Officers | Shows a new token once, and ends the last one |
-| `POST /students`, `PATCH /students/:id` | Officers | `name`, `major`, `county`, `cost_of_attendance`, `other_aid` and an optional `gpa`. The student's id is also their account's |
+| `POST /students`, `PATCH /students/:id` | Officers | `name`, `major`, `county`, `cost_of_attendance`, `other_aid`, an optional `gpa`, and `withdrawn`, which is false unless given. A PATCH keeps what it leaves out. The student's id is also their account's |
 | `GET /students`, `GET /students/:id` | Officers, or a student for their own | Shows the `need_cap` too |
 | `POST /funds`, `PATCH /funds/:id` | Officers | `name`, `donated`, and `restrictions`, which may have `majors`, `counties` and `min_gpa`. A PATCH keeps any that it leaves out, so lift one with `[]` or a `null` minimum. For a new gift, raise `donated` |
 | `GET /funds`, `GET /funds/:id` | Officers | Shows the `balance` too |

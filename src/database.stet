@@ -203,5 +203,10 @@ pub Migrations is db.Schema {
             where label <> tidy_label(label))
         """,
     ).block_rollback(),
+    // An older build would make offers to withdrawn students, so it mustn't start.
+    db.step(
+      "add_student_withdrawn",
+      "alter table student add column withdrawn boolean not null default false",
+    ).block_rollback(),
   ]
 }

@@ -84,7 +84,9 @@ test "counties that are already saved needn't be typed again, and no award chang
   test_db.run(main.main, steps, inserts: [earlier_round], () => {
     expect admin().get("/funds/1").json_at("restrictions.counties") == `["prince george's"]`
     for id in [3, 4] {
-      expect admin().get("/students/{id}").text_at("county") == "prince george's"
+      record = admin().get("/students/{id}")
+      expect record.text_at("county") == "prince george's"
+      expect record.json_at("withdrawn") == "false"
     }
 
     expect test_db.rows("select id || ' ' || status from award") == [[some("4000001 offered")]]

@@ -27,6 +27,7 @@ data Details is Json, Row {
   gpa: Gpa? = none,
   cost_of_attendance: Amount,
   other_aid: Amount,
+  withdrawn: Bool = false,
 }
 
 fn Details.as_stored(self) -> Details {
@@ -42,6 +43,7 @@ data Record is Json, Row {
   cost_of_attendance: Usd,
   other_aid: Usd,
   need_cap: Usd,
+  withdrawn: Bool,
 }
 
 fn list_students(user: User, paging: Paging) -> Page<Record> {
