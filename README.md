@@ -45,12 +45,12 @@ starts, and several copies can share one.
 | `PUT /applications/:id/score` | The committee | `points`, from 0 to 100 |
 | `GET /conflicts`, `GET /scores` | Officers, or a member for their own | A score says whether it `counts` |
 | `GET /ranking` | Officers | The order in which matching serves applicants |
-| `POST /matching` | Officers | Offers what's left to those who still need it |
+| `POST /matching` | Officers | Offers what's left to those who still need it and aren't withdrawn |
 | `GET /awards` | Officers, or a student for their own | Can be narrowed by `?student_id=` and `?fund_id=` |
 | `POST /awards/:id/accept`, `/decline` | The award's student | |
 | `POST /awards/:id/revoke` | Officers | Returns an offered or accepted award to its fund |
 | `GET /unspent-funds` | Officers | The funds that have money left |
-| `GET /funds/:id/eligible-students` | Officers | Those who qualify and have `unmet_need`. Each one's `stage` is `ready`, `not_applied`, `not_scored` or `declined` |
+| `GET /funds/:id/eligible-students` | Officers | Those who qualify, have `unmet_need` and aren't withdrawn. Each one's `stage` is `ready`, `not_applied`, `not_scored` or `declined` |
 | `GET /healthz` | Anyone | |
 
 Amounts are JSON numbers, in dollars with up to two places. A list has up to 200 `items`, and a `next`
@@ -85,6 +85,7 @@ read twice:
 
 **Checked by the database at every commit,** whichever route or copy writes (src/database.stet):
 - No fund is overdrawn, no student is above their cap, and no standing award breaks a restriction.
+- No award is added for a student who's withdrawn.
 - An award keeps its student, fund and amount, and is never deleted or brought back. A balance is
   what was donated less the awards that stand, so a decline can't be refunded twice.
 - No score is added or changed by a member who has declared a conflict with that student, and no
@@ -94,8 +95,8 @@ read twice:
 
 **Only tested:**
 - The SQL that works out balances, needs, declines and places, including that a conflicted score
-  drops out, the two reports, and the totals in a run's reply. They're compared with a plain model
-  after each of a series of generated actions (src/model.tests).
+  and a withdrawn student drop out, the two reports, and the totals in a run's reply. They're compared
+  with a plain model after each of a series of generated actions (src/model.tests).
 - That a run starts again if a conflict is declared while it's under way.
 - That matching, the database and the report of eligible students agree on who meets a restriction
   (src/eligibility.tests), and that case, apostrophes and spacing don't matter in a label, even one

@@ -144,6 +144,11 @@ pub Students is row_ids.Table {
 
 pub fn students(_: Officer) -> Table<Students> { Students.rows() }
 
+// Those who haven't withdrawn.
+pub fn students_in_round(_: Officer) -> sql.Rows<Students> {
+  Students.rows().read_only().where("not withdrawn")
+}
+
 pub data ApplicantName is Row { id: Int, name: Text, major: Text }
 
 // The part of a student's record that's shown with their application.

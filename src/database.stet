@@ -208,5 +208,10 @@ pub Migrations is db.Schema {
       "add_student_withdrawn",
       "alter table student add column withdrawn boolean not null default false",
     ).block_rollback(),
+    db_rules.on_insert(
+      "new_award_is_for_student_in_round",
+      "award",
+      "exists (select 1 from student where student.id = new.student_id and not student.withdrawn)",
+    ),
   ]
 }

@@ -30,6 +30,10 @@ test "the database itself refuses an award that breaks a rule" {
       expect refusal_of_award(ann, add_fund("5000", asked), 1).contains("restrictions")
     }
 
+    _ = ann.correct(`{"withdrawn":true}`)
+    expect refusal_of_award(ann, add_fund("5000"), 1).contains("new_award_is_for_student_in_round")
+    _ = ann.correct(`{"withdrawn":false}`)
+
     expect refusal_of_award(ann, add_fund("5000"), 400) == "it was saved"
   })
 }

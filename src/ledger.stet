@@ -31,7 +31,7 @@ pub data Need {
 
 pub Need is Row
 
-// Has a row for each student.
+// Has a row for each student who's still in the round.
 pub fn needs(officer: Officer) -> sql.Rows<Need> {
   """
     select id, name, major, county, gpa,
@@ -39,6 +39,6 @@ pub fn needs(officer: Officer) -> sql.Rows<Need> {
         where award.student_id = student.id) as unmet_need,
       array(select award.fund_id from {access.awards(officer)}
         where award.student_id = student.id and award.status = 'declined') as declined_fund_ids
-    from {access.students(officer)}
+    from {access.students_in_round(officer)}
     """
 }

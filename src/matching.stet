@@ -23,7 +23,7 @@ pub fn add_routes(edit router: access.Router) {
   })
 }
 
-// `unscored` is how many applicants were left out because they have no score that counts.
+// `unscored` is how many applicants in the round were left out for having no score that counts.
 data Outcome is Json { offers: Int, total: Usd, unscored: Int }
 
 // The transaction is serializable, so the balances and needs that it reads still hold when it
@@ -63,6 +63,7 @@ fn run_matching(officer: Officer, edit tx: Tx) -> Outcome {
   applicants = read_applicants(edit tx, officer)
   unscored = row.required(tx.one<Int>("""
     select count(*) from {access.applications(officer)}
+    join {access.students_in_round(officer)} on student.id = application.student_id
     where not exists (select 1 from {access.counted_scores(officer)}
       where score.student_id = application.student_id)
     """))

@@ -47,6 +47,7 @@ type Action =
   | set_cost(Student, Money)
   | set_aid(Student, Money)
   | set_profile(Student, Profile)
+  | set_withdrawn(Student, Bool)
   | set_donated(Fund, Money)
   | set_asked(Fund, Asked)
 
@@ -54,7 +55,7 @@ type Actions = List<Action> where it.size <= 20
 
 // ## The model
 
-data Record { name: Text, profile: Profile, cost: Usd, aid: Usd }
+data Record { name: Text, profile: Profile, cost: Usd, aid: Usd, is_withdrawn: Bool = false }
 data Gift { donated: Usd, asked: Asked }
 data Held { student: Int, fund: Int, amount: Usd, status: Status }
 
@@ -130,6 +131,7 @@ fn Model.stage(self, student: Int, fund: Int) -> Text {
 fn Model.run(edit self) -> Text {
   first_new = @awards.size
   for student in @ranking() {
+    if @students[student].is_withdrawn { continue }
     for fund in all_funds.sorted_by(fund => -@tests_of(student, fund).size) {
       if not @qualifies(student, fund) or @has_declined(student, fund) { continue }
       (left, need) = (@left_in(fund), @need_of(student))
@@ -141,10 +143,11 @@ fn Model.run(edit self) -> Text {
     }
   }
 
+  unscored = @applied.filter(student => @counted(student).is_empty())
   json.object()
     .put("offers", @awards.size - first_new)
     .put("total", @awards[first_new..].sum(a => a.amount))
-    .put("unscored", @applied.size - @ranking().size)
+    .put("unscored", unscored.count(student => not @students[student].is_withdrawn))
     .finish()
 }
 
@@ -191,6 +194,10 @@ fn Model.act(edit self, action: Action) -> Text {
     :set_cost(student, cost) => @correct(model => model.students[student].cost = cost)
     :set_aid(student, aid) => @correct(model => model.students[student].aid = aid)
     :set_profile(student, profile) => @correct(model => model.students[student].profile = profile)
+    :set_withdrawn(student, is_withdrawn) => {
+      @students[student].is_withdrawn = is_withdrawn
+      "200"
+    }
     :set_donated(fund, donated) => @correct(model => model.funds[fund].donated = donated)
     :set_asked(fund, asked) => @correct(model => model.funds[fund].asked = asked)
   }
@@ -223,6 +230,7 @@ fn Campus.send(self, model: Model, action: Action) -> Text {
     :set_cost(student, cost) => @correct(student, "\{\"cost_of_attendance\":{cost}}")
     :set_aid(student, aid) => @correct(student, "\{\"other_aid\":{aid}}")
     :set_profile(student, profile) => @correct(student, json.encode(profile))
+    :set_withdrawn(student, is_withdrawn) => @correct(student, "\{\"withdrawn\":{is_withdrawn}}")
     :set_donated(fund, donated) => admin().patch("/funds/{fund + 1}", "\{\"donated\":{donated}}")
     :set_asked(fund, asked) =>
       admin().patch("/funds/{fund + 1}", "\{\"restrictions\":{json.encode(asked)}}")
@@ -328,6 +336,7 @@ fn Campus.expected_ranking(self, model: Model) -> List<RankRow> {
 
 fn Campus.expected_eligible(self, model: Model, fund: Int) -> List<EligibleRow> {
   all_students
+    .filter(student => not model.students[student].is_withdrawn)
     .filter(student => model.qualifies(student, fund) and model.need_of(student) > 0)
     .map(student => EligibleRow {
       student_id: @students[student].id,
