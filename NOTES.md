@@ -48,8 +48,9 @@ None.
 - A conflict can be declared before the student applies, and can't be taken back. It undoes no
   award, and an offer that was made before it can still be accepted.
 - A run goes by the scores and applications as they were when it began, but starts again if a
-  conflict stops a score from counting, or a student is withdrawn, before the awards are saved. If
-  other writes keep making it start again, they wait while it runs alone, for up to about 15 s each.
+  conflict stops a score from counting before the awards are saved, or if someone that it would make
+  an offer to is withdrawn. If other writes keep making it start again, they wait while it runs
+  alone, for up to about 15 s each.
 - Matching spends the funds with the most kinds of restriction first, and then the oldest. It gives
   partial awards.
 - Matching doesn't rearrange awards to place more money. If Ann qualifies for two funds and Bo for

@@ -97,7 +97,8 @@ read twice:
 - The SQL that works out balances, needs, declines and places, including that a conflicted score
   and a withdrawn student drop out, the two reports, and the totals in a run's reply. They're compared
   with a plain model after each of a series of generated actions (src/model.tests).
-- That a run starts again if a conflict is declared while it's under way.
+- That a run starts again if a conflict is declared, or a student that it would make an offer to is
+  withdrawn, while it's under way.
 - That matching, the database and the report of eligible students agree on who meets a restriction
   (src/eligibility.tests), and that case, apostrophes and spacing don't matter in a label, even one
   that an earlier release saved (src/spelling.tests).

@@ -208,6 +208,8 @@ pub Migrations is db.Schema {
       "add_student_withdrawn",
       "alter table student add column withdrawn boolean not null default false",
     ).block_rollback(),
+    // A rule holds at the commit, so this also starts a matching run again if someone that it was
+    // about to make an offer to has been withdrawn since it began.
     db_rules.on_insert(
       "new_award_is_for_student_in_round",
       "award",

@@ -2,8 +2,8 @@
 import keys
 import server/scenarios { Reply }
 import ./helpers {
-  Person, add_account, add_fund, admin, awards, balance, eligible_for, enroll, run_match, signed_in,
-  test_keys, with_server,
+  Person, add_account, add_fund, admin, awards, balance, eligible_for, enroll, race, run_match,
+  signed_in, test_keys, with_server,
 }
 
 with scenarios, Keys, keys.KeyChecks = test_keys()
@@ -95,5 +95,21 @@ test "a withdrawn student can still answer their offer" {
     _ = [run_match(), ann.set_withdrawn("true")]
     expect ann.client.get("/students/{ann.id}").json_at("withdrawn") == "true"
     expect ann.answer(ann.award(1), verb).status() == 200 and balance(fund) == left
+  })
+}
+
+test "a run under way makes no offer to a student once an officer is told they're withdrawn" {
+  with_server(() => {
+    (ann, _bo, fund) = ready_to_match()
+    (matched, listed) = race(
+      () => run_match(),
+      () => {
+        expect ann.set_withdrawn("true").status() == 200
+        admin().get("/awards?student_id={ann.id}")
+      },
+    )
+
+    winner = if listed.int_at("items.size") == 0 { "bo" } else { "ann" }
+    expect matched.int_at("offers") == 1 and awards() == ["{winner} {fund} 1000.00"]
   })
 }

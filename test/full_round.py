@@ -1,8 +1,8 @@
 #!/usr/bin/env python3
 """Runs a whole round through two copies of the built program, which share one database.
 
-Two officers match at once, students answer while they match again, and the books are then checked
-from the API alone. STUDENTS and FUNDS set the size.
+Two officers match at once, students answer and are withdrawn while they match again, and the books
+are then checked from the API alone. STUDENTS and FUNDS set the size.
 """
 import collections
 import concurrent.futures
@@ -88,9 +88,30 @@ def check_books():
     for id, student in students.items():
         cap = max(student["cost_of_attendance"] - student["other_aid"], 0)
         assert held[id] <= cap, student
-        if held[id] < cap:
+        if held[id] < cap and not student["withdrawn"]:
             for fund in unspent:
                 assert not qualifies(student, fund) or (id, fund["id"]) in declined, (student, fund)
+
+
+def awards_of(student_id):
+    return [award["id"] for award in call(ADMIN, "GET", f"/awards?student_id={student_id}")["items"]]
+
+
+def withdraw(student_id):
+    """Returns the awards that the student had once the officer was told."""
+    call(ADMIN, "PATCH", f"/students/{student_id}", {"withdrawn": True})
+    return awards_of(student_id)
+
+
+def withdraw_during(run):
+    """A new gift would meet everyone's need, and some of them are withdrawn as it's handed out."""
+    gift = {"name": "A gift", "donated": 20_000 * STUDENTS, "restrictions": {}}
+    fund = call(ADMIN, "POST", "/funds", gift, 201)
+    in_need = call(ADMIN, "GET", f"/funds/{fund['id']}/eligible-students?limit=20")["items"]
+    ids = [student["student_id"] for student in in_need]
+    assert len(ids) == 20, ids
+    _, *held = in_parallel(lambda step: step(), [run] + [lambda id=id: withdraw(id) for id in ids])
+    assert held == [awards_of(id) for id in ids]
 
 
 def run_round():
@@ -122,6 +143,9 @@ def run_round():
     timed("last run", lambda: match(0))
     timed("ranking", lambda: call(ADMIN, "GET", "/ranking"))
     timed("eligible students", lambda: call(ADMIN, "GET", "/funds/1/eligible-students"))
+    timed("check", check_books)
+
+    timed("withdrawals during a run", lambda: withdraw_during(lambda: match(1)))
     timed("check", check_books)
 
 
