@@ -12,7 +12,9 @@ Postgres 14 or later has to be installed. This starts the service on a developme
 
 For production, `stet release` builds it into out/. Set `DATABASE_URL` and `ADMIN_TOKEN`, and if you
 need them, `HOST`, `PORT` and `HOSTS` (the names that it answers to). It migrates the database as it
-starts, and several copies can share one.
+starts, and several copies can share one. When upgrading from a release that has no `withdrawn`, stop
+the old copies first: the database refuses their writes if those break the newer rules, and they won't
+start again. Saved majors and counties are then rewritten, which takes seconds for 50,000 students.
 
 `ADMIN_TOKEN` signs in the first officer. Here's a whole round, in a shell that has it too:
 
