@@ -11,8 +11,8 @@ None.
 4. Declining returns the exact amount to the fund that it came from, once.
 5. A member can't score an applicant they've declared a conflict with, and their earlier score
    stops counting.
-6. No applicant is left short while a fund that they could have had goes to someone with a lower
-   score in the same run, or stays unspent.
+6. No applicant is left short while a fund that could still have made them an offer, within its
+   limits, goes to someone ranked lower in the same run, or stays unspent.
 7. Only a student answers their own awards, and only they and the officers see their finances.
 8. Members learn nothing of each other's scores or conflicts. Students learn nothing of any, beyond
    what they can guess from which funds they're offered, and how much.
@@ -20,6 +20,8 @@ None.
    restriction, however its apostrophes and spaces were typed, and whenever it was saved.
 10. Once an officer has been told that a student is withdrawn, no new offer is made to them while
     they stay so, even by a run that was already under way.
+11. No share is ever above its fund's `max_award`, and no fund ever has more recipients than its
+    `max_recipients`, over any number of runs, even when two officers act at once.
 
 ## Other rules
 - A database holds one round, with one application for each student.
@@ -33,6 +35,13 @@ None.
 - There's no rate limit. Each write with a new `Idempotency-Key` keeps about 500 bytes for a day.
 - A correction that would put an award outside the rules is refused. An officer revokes the award
   first, which returns its money, and then corrects the record.
+- A student's share of a fund is the sum of their offered and accepted awards from it, over all runs.
+  A recipient is a student with a share, even a withdrawn one. Declining or revoking frees that much
+  of the share, and frees the place once nothing of it is left.
+- A correction that would put `max_award` below a share, or `max_recipients` below the number of
+  recipients, gets 409 and names that limit. `min_award` only governs new offers, so it can be raised
+  above awards that stand. No correction changes an award.
+- Only officers see a fund's limits and its number of recipients.
 - Matching offers a withdrawn student nothing, and doesn't count them in `unscored`. They aren't
   among any fund's eligible students, and money that they could have had goes to the next applicant.
 - A withdrawn student keeps their cap, application, scores, place in the ranking and awards, which
@@ -51,8 +60,16 @@ None.
   conflict stops a score from counting before the awards are saved, or if someone that it would make
   an offer to is withdrawn. If other writes keep making it start again, they wait while it runs
   alone, for up to about 15 s each.
-- Matching spends the funds with the most kinds of restriction first, and then the oldest. It gives
-  partial awards.
+- Matching spends the funds with the most kinds of restriction first, and then the oldest. Limits
+  don't count as kinds of restriction.
+- A fund offers the least of an applicant's unmet need, its balance, and `max_award` less their share,
+  so an award may be partial. It offers nothing if that's below `min_award`, even as a top-up, or if
+  they aren't a recipient and it has `max_recipients`, counting those from this run. Money that nobody
+  can be offered stays in the fund, which is listed as unspent.
+- Matching never shrinks one offer to make room for another fund's minimum.
+- An eligible student who would be `ready` has the first of these stages that applies: `at_max_award`
+  if their share has reached it, `fund_full` if they aren't a recipient and the fund has
+  `max_recipients`, and `below_min_award` if the least of those three amounts is now below it.
 - Matching doesn't rearrange awards to place more money. If Ann qualifies for two funds and Bo for
   one, she may get his, leaving him with nothing while her other fund is unspent.
 - An offer holds its money, and counts toward the cap, until it's declined or revoked. It never
