@@ -39,8 +39,8 @@ start again. Saved majors and counties are then rewritten, which takes seconds f
 | `POST /accounts/:id/token` | Officers | Shows a new token once, and ends the last one |
 | `POST /students`, `PATCH /students/:id` | Officers | `name`, `major`, `county`, `cost_of_attendance`, `other_aid`, an optional `gpa`, and `withdrawn`, which is false unless given. A PATCH keeps what it leaves out. The student's id is also their account's |
 | `GET /students`, `GET /students/:id` | Officers, or a student for their own | Shows the `need_cap` too |
-| `POST /funds`, `PATCH /funds/:id` | Officers | `name`, `donated`, and `restrictions`, which may have `majors`, `counties` and `min_gpa`. A PATCH keeps any that it leaves out, so lift one with `[]` or a `null` minimum. For a new gift, raise `donated` |
-| `GET /funds`, `GET /funds/:id` | Officers | Shows the `balance` too |
+| `POST /funds`, `PATCH /funds/:id` | Officers | `name`, `donated`, and `restrictions`, which may have `majors`, `counties` and `min_gpa`. A PATCH keeps any that it leaves out, so lift one with `[]` or a `null` minimum. For a new gift, raise `donated`. It may also have the limits below |
+| `GET /funds`, `GET /funds/:id` | Officers | Shows the `balance` and the number of `recipients` too |
 | `POST /applications` | Students | An optional `statement` |
 | `GET /applications` | Officers, the committee, or a student for their own | |
 | `PUT /students/:id/conflict` | The committee | Declares a conflict of interest |
@@ -58,6 +58,16 @@ start again. Saved majors and counties are then rewritten, which takes seconds f
 Amounts are JSON numbers, in dollars with up to two places. A list has up to 200 `items`, and a `next`
 to pass as `?after=` if there are more. An error has an `error` and sometimes a `code`. A write that's
 sent again with the same `Idempotency-Key` header isn't done twice, except that it issues a new token.
+
+A fund may have three limits, beside `donated`. It shows those that it has, and `null` lifts one.
+
+| Limit | What it is | It takes |
+|-|-|-|
+| `max_award` | The most that one student may hold from the fund, over all runs | An amount above zero |
+| `min_award` | The smallest offer that the fund makes | An amount above zero, and not above `max_award` |
+| `max_recipients` | The most students who may hold its money at once | A whole number from 1 to 1,000,000 |
+
+So "two awards of $2,500" is `"min_award": 2500, "max_award": 2500, "max_recipients": 2`.
 
 A major or a county is compared, stored and shown in one form, which has up to 100 characters. That's
 in lower case, with no white space at either end, one plain space between words, and a straight

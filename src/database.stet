@@ -215,5 +215,16 @@ pub Migrations is db.Schema {
       "award",
       "exists (select 1 from student where student.id = new.student_id and not student.withdrawn)",
     ),
+    // An older build would ignore the limits, so it mustn't start.
+    db.step(
+      "add_fund_limits",
+      """
+        alter table fund
+          add column max_award numeric(13, 2) check (max_award > 0),
+          add column min_award numeric(13, 2) check (min_award > 0),
+          add column max_recipients int check (max_recipients > 0),
+          add constraint fund_limits_are_in_order check (min_award <= max_award)
+        """,
+    ).block_rollback(),
   ]
 }

@@ -108,7 +108,8 @@ test "a change that races matching either rules the student out first or is refu
     } else {
       expect changed.status() == 409 and matched.int_at("offers") == 1
       expect awards() == ["ann {fund} 600.00"]
-      expect admin().get(path).body == before.replace(`"balance":600.00`, `"balance":0.00`)
+      expect admin().get(path).body
+        == before.replace(`"balance":600.00,"recipients":0`, `"balance":0.00,"recipients":1`)
     }
   })
 }

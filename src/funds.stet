@@ -1,4 +1,4 @@
-// Officers record each donated fund, and its donor's restrictions.
+// Officers record each donated fund, and its donor's restrictions and limits.
 import error
 import json { Json }
 import sql { Row }
@@ -9,7 +9,7 @@ import server/verbs { Verbs }
 import ./access { Officer }
 import ./inputs { Name, Paging }
 import ./ledger { Fund }
-import ./money { Amount }
+import ./money { Amount, PositiveAmount }
 import ./restrictions
 
 pub fn add_routes(edit router: access.Router) {
@@ -27,15 +27,29 @@ fn find_fund(officer: Officer, edit tx: Tx, id: Int) -> Fund {
   error.found(tx.find<Fund>(ledger.funds(officer), id))
 }
 
+type Headcount = Int where 1 <= it <= 1_000_000
+
 // `restrictions` has no default, so that a fund is never opened to everyone by an omission.
-data Terms is Json, Row { name: Name, donated: Amount, restrictions: restrictions.Typed }
+data Terms is Json, Row {
+  name: Name,
+  donated: Amount,
+  max_award: PositiveAmount? = none,
+  min_award: PositiveAmount? = none,
+  max_recipients: Headcount? = none,
+  restrictions: restrictions.Typed,
+} where are_in_order(min_award, max_award), "min_award can't be above max_award"
+
+fn are_in_order(min_award: PositiveAmount?, max_award: PositiveAmount?) -> Bool {
+  (min_award else return true) <= (max_award else return true)
+}
 
 fn add_fund(officer: Officer, edit tx: Tx, terms: Terms) -> Created<Fund> {
   asked = terms.restrictions.as_stored()
   id = row.required(tx.execute_one<Int>("""
-    insert into {access.funds(officer)} (name, donated, majors, counties, min_gpa)
-    values ({terms.name}, {terms.donated}, {asked.majors}::text[], {asked.counties}::text[],
-      {asked.min_gpa})
+    insert into {access.funds(officer)}
+      (name, donated, max_award, min_award, max_recipients, majors, counties, min_gpa)
+    values ({terms.name}, {terms.donated}, {terms.max_award}, {terms.min_award},
+      {terms.max_recipients}, {asked.majors}::text[], {asked.counties}::text[], {asked.min_gpa})
     returning id
     """))
   Created(find_fund(officer, edit tx, id))
@@ -49,6 +63,8 @@ fn change_fund(officer: Officer, edit tx: Tx, id: Int, patch: http.Patch<Terms>)
   asked = terms.restrictions.as_stored()
   tx.must_change("""
     update {access.funds(officer)} set name = {terms.name}, donated = {terms.donated},
+      max_award = {terms.max_award}, min_award = {terms.min_award},
+      max_recipients = {terms.max_recipients},
       majors = {asked.majors}::text[], counties = {asked.counties}::text[], min_gpa = {asked.min_gpa}
     where id = {id}
     """)

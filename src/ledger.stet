@@ -7,16 +7,29 @@ import ./access { Funds, Officer }
 import ./money { Usd }
 import ./restrictions { Profile, Restrictions }
 
-pub data Fund { id: Id<Funds>, name: Text, donated: Usd, balance: Usd, restrictions: Restrictions }
+pub data Fund {
+  id: Id<Funds>,
+  name: Text,
+  donated: Usd,
+  max_award: Usd?,
+  min_award: Usd?,
+  max_recipients: Int?,
+  balance: Usd,
+  recipients: Int,
+  restrictions: Restrictions,
+}
+
 pub Fund is Json
 pub Fund is Row
 pub Fund is row_ids.Searchable { skip restrictions }
 
 pub fn funds(officer: Officer) -> sql.Rows<Fund> {
   """
-    select id, name, donated, majors, counties, min_gpa,
+    select id, name, donated, max_award, min_award, max_recipients, majors, counties, min_gpa,
       donated - (select coalesce(sum(award.amount), 0) from {access.standing_awards(officer)}
-        where award.fund_id = fund.id) as balance
+        where award.fund_id = fund.id) as balance,
+      (select count(distinct award.student_id) from {access.standing_awards(officer)}
+        where award.fund_id = fund.id) as recipients
     from {access.funds(officer)}
     """
 }
