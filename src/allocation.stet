@@ -1,10 +1,22 @@
 // Decides who is offered how much, and from which fund. It reads and saves nothing.
+import json
 import sql { Row }
-import ./money { Amount, Usd }
+import ./limits { Limits }
+import ./money { Amount, PositiveAmount, Usd }
 import ./restrictions { Profile, Restrictions, kinds_of, meets }
 
-pub data Fund { id: Int, balance: Amount, restrictions: Restrictions }
+// `shares` has what each recipient held from the fund before this run, by their id.
+pub data Fund {
+  id: Int,
+  balance: Amount,
+  restrictions: Restrictions,
+  limits: Limits = Limits {},
+  shares: json.AsText<Map<Int, PositiveAmount>> = json.AsText(Map<Int, PositiveAmount>()),
+}
+
 pub Fund is Row
+
+pub fn Fund.share_of(self, student_id: Int) -> Usd { @shares.value.get(student_id) else 0 }
 
 // `place` is their place in the ranking, where 1 is the best.
 pub data Applicant {
@@ -90,7 +102,7 @@ spec fn are_left(balances: [Usd], offers: [Offer], funds: [Fund]) -> Bool {
 }
 
 // `ranked` has the best-scored applicant first. Each in turn draws on the funds, in their order,
-// until their need is met or nothing that they may have is left. `pause` is called before each.
+// until their need is met or none has more to offer them. `pause` is called before each.
 pub fn allocate(ranked: [Applicant], funds: [Fund], pause: fn()) -> List<Offer> {
   // No offer is empty, breaks a restriction or comes from a fund that the student declined.
   claim every offer in result {
@@ -114,6 +126,7 @@ pub fn allocate(ranked: [Applicant], funds: [Fund], pause: fn()) -> List<Offer> 
 
   var offers = List<Offer>()
   var balances: List<Usd> = funds.map(fund => fund.balance)
+  var recipients: List<Int> = funds.map(fund => fund.shares.value.size)
   for a, applicant in ranked {
     invariant are_left(balances, offers, funds)
     invariant is_within_need(offers, ranked) and are_served(offers, ranked, funds, a)
@@ -133,12 +146,15 @@ pub fn allocate(ranked: [Applicant], funds: [Fund], pause: fn()) -> List<Offer> 
       }
 
       if need == 0 { break }
-      amount = min(need, balances[f])
-      if amount > 0 and applicant.may_draw_on(fund) {
-        offers.push(Offer { applicant: a, fund: f, amount })
-        balances[f] -= amount
-        need -= amount
-      }
+      if balances[f] == 0 or not applicant.may_draw_on(fund) { continue }
+
+      // An applicant comes to each fund once, so their share is still as it was before the run.
+      share = fund.share_of(applicant.id)
+      amount = fund.limits.offer(need, balances[f], share, recipients[f]) else continue
+      offers.push(Offer { applicant: a, fund: f, amount })
+      balances[f] -= amount
+      need -= amount
+      if share == 0 { recipients[f] += 1 }
     }
   }
 

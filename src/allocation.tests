@@ -57,3 +57,25 @@ test "with no need or no money, nothing is offered" {
   expect offered([needing(100)], [open_fund(1, 0)]).is_empty()
   expect offered([], [open_fund(1, 100)]).is_empty() and offered([needing(100)], []).is_empty()
 }
+
+fn limited_fund(balance: Amount, limits: Limits, shares: [(Int, PositiveAmount)]) -> Fund {
+  Fund { ..open_fund(1, balance), limits, shares: json.AsText(Map.of_pairs(shares)) }
+}
+
+fn each_needing(ids: [Int], unmet_need: Amount) -> List<Applicant> {
+  ids.map(id => Applicant { ..needing(unmet_need), id })
+}
+
+test "a recipient of a full fund is still topped up, and a top-up takes no place" {
+  ranked = each_needing([7, 8, 9], 100)
+  expect offered(ranked, [limited_fund(500, Limits { max_recipients: 1 }, [(8, 5)])])
+    == ["1 1 100.00"]
+  expect offered(ranked, [limited_fund(500, Limits { max_recipients: 2 }, [(7, 5)])])
+    == ["0 1 100.00", "1 1 100.00"]
+}
+
+test "a top-up is only offered if it reaches the minimum" {
+  limits = Limits { max_award: 50, min_award: 10 }
+  expect offered(each_needing([7, 8], 100), [limited_fund(500, limits, [(7, 40.01), (8, 40)])])
+    == ["1 1 10.00"]
+}

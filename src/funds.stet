@@ -9,6 +9,7 @@ import server/verbs { Verbs }
 import ./access { Officer }
 import ./inputs { Name, Paging }
 import ./ledger { Fund }
+import ./limits { Headcount }
 import ./money { Amount, PositiveAmount }
 import ./restrictions
 
@@ -26,8 +27,6 @@ fn list_funds(officer: Officer, paging: Paging) -> Page<Fund> {
 fn find_fund(officer: Officer, edit tx: Tx, id: Int) -> Fund {
   error.found(tx.find<Fund>(ledger.funds(officer), id))
 }
-
-type Headcount = Int where 1 <= it <= 1_000_000
 
 // `restrictions` has no default, so that a fund is never opened to everyone by an omission.
 data Terms is Json, Row {

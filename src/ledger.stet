@@ -34,6 +34,17 @@ pub fn funds(officer: Officer) -> sql.Rows<Fund> {
     """
 }
 
+pub data Share { fund_id: Int, student_id: Int, amount: Usd }
+pub Share is Row
+
+// Has a row for each recipient of each fund, even one who has withdrawn.
+pub fn shares(officer: Officer) -> sql.Rows<Share> {
+  """
+    select award.fund_id, award.student_id, sum(award.amount) as amount
+    from {access.standing_awards(officer)} group by award.fund_id, award.student_id
+    """
+}
+
 pub data Need {
   id: Int,
   name: Text,

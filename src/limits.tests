@@ -1,7 +1,9 @@
 // A donor can limit the size and the number of a fund's awards.
 import keys
 import server/scenarios { Reply }
-import ./helpers { add_fund, admin, race, test_keys, with_server }
+import ./helpers {
+  Person, add_account, add_fund, admin, awards, enroll, race, run_match, test_keys, with_server,
+}
 
 with scenarios, Keys, keys.KeyChecks = test_keys()
 
@@ -82,5 +84,87 @@ test "two corrections at once can't put the minimum above the maximum" {
     expect [first.status(), second.status()].sorted() == [200, 400]
     expect admin().get("/funds/{id}").body
       == if first.status() == 200 { first.body } else { second.body }
+  })
+}
+
+// ## Matching
+
+// Ann, Bo, Cy and Di, or as many as there are caps, have applied and scored 90, 80, 70 and 60.
+fn scored_applicants(caps: [Str]) -> List<Person> {
+  max = add_account("max", "committee")
+  List.filled_by(caps.size, i => {
+    student = enroll(["ann", "bo", "cy", "di"][i], cost: caps[i])
+    _ = max.score(student.apply(), 90 - 10 * i)
+    student
+  })
+}
+
+fn shown(fund: Int, member: Str) -> Text { admin().get("/funds/{fund}").json_at(member) }
+
+test "a fund is spread over several students, and keeps what's too little to offer" {
+  with_server(() => {
+    _ = scored_applicants(["3000"; 4])
+    fund = add_limited_fund("5200", `"max_award":2000,"min_award":500`)
+    first_awards: List<Text> = ["ann {fund} 2000.00", "bo {fund} 2000.00", "cy {fund} 1200.00"]
+    expect run_match().int_at("offers") == 3 and awards() == first_awards
+
+    expect figures_in(correct_fund(fund, `"donated":5600`).body)
+      == `5600.00,"max_award":2000.00,"min_award":500.00,"balance":400.00,"recipients":3`
+    expect run_match().int_at("offers") == 0
+    expect admin().get("/unspent-funds").json_at("items.0.balance") == "400.00"
+
+    expect not correct_fund(fund, `"min_award":null`).contains("min_award")
+    expect run_match().int_at("offers") == 1 and awards() == first_awards + ["cy {fund} 400.00"]
+    expect shown(fund, "recipients") == "3"
+  })
+}
+
+// Returns Ann and the fund, once Ann has accepted 2500, Bo has declined and Cy has been offered it.
+fn pass_on_a_place() -> (Person, Int) {
+  [ann, bo, _cy] = scored_applicants(["3000"; 3]) else panic("there are three")
+  fund = add_limited_fund("10000", `"max_award":2500,"max_recipients":2`)
+  expect run_match().int_at("offers") == 2
+  expect awards() == ["ann {fund} 2500.00", "bo {fund} 2500.00"]
+  expect run_match().int_at("offers") == 0
+
+  _ = [ann.answer(ann.award(1), "accept"), bo.answer(bo.award(1), "decline")]
+  expect shown(fund, "recipients") == "1" and shown(fund, "balance") == "7500.00"
+  expect run_match().int_at("offers") == 1
+  expect awards() == ["ann {fund} 2500.00", "cy {fund} 2500.00"]
+  (ann, fund)
+}
+
+test "a place that's declined goes to the next applicant" {
+  with_server(() => { _ = pass_on_a_place() })
+}
+
+test "an award of a fixed size passes over someone who needs a cent less" {
+  with_server(() => {
+    _ = scored_applicants(["999.99", "1000", "3000", "3000"])
+    fund = add_limited_fund("2000", `"min_award":1000,"max_award":1000`)
+    expect run_match().int_at("offers") == 2
+    expect awards() == ["bo {fund} 1000.00", "cy {fund} 1000.00"]
+  })
+}
+
+test "limits don't change the order of funds, and no offer shrinks to make room for a minimum" {
+  with_server(() => {
+    _ = scored_applicants(["3000"; 2])
+    older = add_limited_fund("5000", `"max_award":2800`)
+    newer = add_limited_fund("5000", `"min_award":500,"max_award":4000,"max_recipients":1`)
+    expect run_match().body == `{"offers":3,"total":5800.00,"unscored":0}`
+    expect awards() == ["ann {older} 2800.00", "bo {older} 2200.00", "bo {newer} 800.00"]
+  })
+}
+
+test "when two officers match at once, a fund's places are filled once" {
+  with_server(() => {
+    _ = scored_applicants(["3000"; 4])
+    olga = add_account("olga", "officer")
+    fund = add_limited_fund("10000", `"max_award":1000,"max_recipients":2`)
+    (first, second) = race(() => run_match(), () => olga.client.post("/matching", ""))
+
+    expect [first.int_at("offers"), second.int_at("offers")].sorted() == [0, 2]
+    expect awards() == ["ann {fund} 1000.00", "bo {fund} 1000.00"]
   })
 }

@@ -26,8 +26,8 @@ pub fn add_routes(edit router: access.Router) {
 // `unscored` is how many applicants in the round were left out for having no score that counts.
 data Outcome is Json { offers: Int, total: Usd, unscored: Int }
 
-// The transaction is serializable, so the balances and needs that it reads still hold when it
-// commits. If another officer's run gets in first, this one starts again.
+// The transaction is serializable, so the balances, shares and needs that it reads still hold when
+// it commits. If another officer's run gets in first, this one starts again.
 fn run_matching(officer: Officer, edit tx: Tx) -> Outcome {
   // What's saved is the plan for the rows that were read, all of it and once.
   claim before plan.awards_for(applicants, funds, _) {
@@ -77,7 +77,12 @@ fn run_matching(officer: Officer, edit tx: Tx) -> Outcome {
 }
 
 fn read_funds(edit tx: Tx, officer: Officer) -> List<Fund> {
-  tx.all<Fund>("select fund.* from {ledger.funds(officer)} fund where fund.balance > 0")
+  tx.all<Fund>("""
+    select fund.*,
+      (select coalesce(json_agg(json_build_array(share.student_id, share.amount)), '[]')
+        from {ledger.shares(officer)} share where share.fund_id = fund.id) as shares
+    from {ledger.funds(officer)} fund where fund.balance > 0
+    """)
 }
 
 fn read_applicants(edit tx: Tx, officer: Officer) -> List<Applicant> {

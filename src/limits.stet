@@ -1,0 +1,24 @@
+// What a donor allows of the size and the number of a fund's awards.
+import sql { Row }
+import ./money { PositiveAmount, Usd }
+
+pub type Headcount = Int where 1 <= it <= 1_000_000
+
+pub data Limits {
+  max_award: PositiveAmount? = none,
+  min_award: PositiveAmount? = none,
+  max_recipients: Headcount? = none,
+}
+
+pub Limits is Row
+
+// What a fund offers an applicant, if anything. Their `share` is zero unless they're one of its
+// `recipients`.
+pub fn Limits.offer(self, need: Usd, balance: Usd, share: Usd, recipients: Int) -> Usd? {
+  if share == 0 and @max_recipients is some(most) and recipients >= most { return none }
+
+  var amount = min(need, balance)
+  if @max_award is some(most) { amount = min(amount, most - share) }
+  if amount <= 0 or (@min_award is some(least) and amount < least) { return none }
+  amount
+}
