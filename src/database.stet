@@ -226,5 +226,26 @@ pub Migrations is db.Schema {
           add constraint fund_limits_are_in_order check (min_award <= max_award)
         """,
     ).block_rollback(),
+    // Matching never breaks these two either. `min_award` has no rule, since it can be raised above
+    // awards that stand.
+    db_rules.always(
+      "shares_are_within_max_award",
+      "fund",
+      """
+        max_award is null or not exists (select 1 from award
+          where award.fund_id = fund.id and award.stands
+          group by award.student_id having sum(award.amount) > fund.max_award)
+        """,
+      message: "A student's share would be above the fund's max_award. Revoke an award first.",
+    ),
+    db_rules.always(
+      "fund_is_within_max_recipients",
+      "fund",
+      """
+        max_recipients is null or max_recipients >= (select count(distinct award.student_id)
+          from award where award.fund_id = fund.id and award.stands)
+        """,
+      message: "The fund would have more recipients than its max_recipients. Revoke an award first.",
+    ),
   ]
 }

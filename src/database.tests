@@ -38,6 +38,22 @@ test "the database itself refuses an award that breaks a rule" {
   })
 }
 
+test "the database itself refuses an award that breaks a fund's limits" {
+  with_server(() => {
+    ((ann, fund), bo) = (ready_to_match(), enroll("bo", gpa: "3"))
+    _ = [
+      bo.apply(),
+      admin().patch("/funds/{fund}", `{"max_award":100,"max_recipients":1}`).status(),
+    ]
+    expect refusal_of_award(ann, fund, 101).contains("max_award")
+    expect refusal_of_award(ann, fund, 60) == "it was saved"
+    expect refusal_of_award(ann, fund, 41).contains("max_award")
+    expect refusal_of_award(bo, fund, 1).contains("max_recipients")
+    expect refusal_of_award(ann, fund, 40) == "it was saved"
+    expect refusal_of("update fund set min_award = 101").contains("fund_limits_are_in_order")
+  })
+}
+
 test "the database itself refuses a label whose apostrophes or spaces were left as typed" {
   with_server(() => {
     _ = ready_to_match()

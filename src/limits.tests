@@ -1,9 +1,12 @@
 // A donor can limit the size and the number of a fund's awards.
 import keys
 import server/scenarios { Reply }
+import server/test_db
+import ./database
 import ./helpers {
   Person, add_account, add_fund, admin, awards, enroll, race, run_match, test_keys, with_server,
 }
+import ./main
 
 with scenarios, Keys, keys.KeyChecks = test_keys()
 
@@ -166,5 +169,88 @@ test "when two officers match at once, a fund's places are filled once" {
 
     expect [first.int_at("offers"), second.int_at("offers")].sorted() == [0, 2]
     expect awards() == ["ann {fund} 1000.00", "bo {fund} 1000.00"]
+  })
+}
+
+// ## Corrections
+
+// The correction also has a new name, which mustn't be saved without the rest.
+fn expect_in_the_way(fund: Int, limit: Str, value: Str) {
+  before = admin().get("/funds/{fund}").body
+  refused = correct_fund(fund, "\"name\":\"Renamed\",\"{limit}\":{value}")
+  expect refused.status() == 409 and admin().get("/funds/{fund}").body == before
+  expect ["max_award", "max_recipients"].filter(name => refused.contains(name)) == [limit]
+}
+
+test "a limit can't be put below what's held, and no correction changes an award" {
+  with_server(() => {
+    (ann, fund) = pass_on_a_place()
+    expect_in_the_way(fund, "max_award", "2499.99")
+    expect_in_the_way(fund, "max_recipients", "1")
+
+    expect correct_fund(fund, `"max_award":2800`).status() == 200
+    expect run_match().body == `{"offers":2,"total":600.00,"unscored":0}`
+    expect awards()
+      == ["ann {fund} 2500.00", "ann {fund} 300.00", "cy {fund} 2500.00", "cy {fund} 300.00"]
+    expect shown(fund, "recipients") == "2" and shown(fund, "balance") == "4400.00"
+    expect_in_the_way(fund, "max_award", "2799.99")
+
+    before = admin().get("/awards").body
+    expect correct_fund(fund, `"min_award":2600`).status() == 200
+    expect admin().get("/awards").body == before
+
+    expect admin().post("/awards/{ann.award(1)}/revoke", "").status() == 200
+    expect shown(fund, "recipients") == "2" and run_match().int_at("offers") == 0
+  })
+}
+
+test "a limit that races matching either comes first or is refused" {
+  (limit, if_first) = each(
+    (`"max_award":1000`, "ann 1 1000.00, bo 1 1000.00"),
+    (`"max_recipients":1`, "ann 1 3000.00"),
+  )
+  with_server(() => {
+    (_, olga, fund) =
+      (scored_applicants(["3000"; 2]), add_account("olga", "officer"), add_fund("10000"))
+    (matched, corrected) =
+      race(() => olga.client.post("/matching", ""), () => correct_fund(fund, limit))
+
+    expect matched.status() == 200
+    if corrected.status() == 200 {
+      expect awards().join(", ") == if_first
+    } else {
+      expect corrected.status() == 409 and awards() == ["ann 1 3000.00", "bo 1 3000.00"]
+    }
+  })
+}
+
+// The last release without limits had this many migrations.
+const earlier_steps = 25
+
+// A run has offered Ann 3000.
+const earlier_round: Sql = """
+  insert into account (name, role) values ('max', 'committee'), ('ann', 'student');
+  insert into fund (name, donated, majors, counties)
+    values ('Alumni Fund', 9000, array[]::text[], array[]::text[]);
+  insert into student (id, name, major, county, cost_of_attendance, other_aid)
+    values (3, 'ann', 'art', 'kern', 3000, 0);
+  insert into application (student_id, statement) values (3, '');
+  insert into score values (3, 2, 90);
+  insert into award (id, student_id, fund_id, amount) values (3000001, 3, 1, 3000)
+  """
+
+test "an award from before the upgrade counts toward the limits, even once its student withdraws" {
+  steps = database.Migrations.steps[..earlier_steps]
+  test_db.run(main.main, steps, inserts: [earlier_round], () => {
+    _ = add_account("mia", "committee").score(enroll("bo", cost: "3000").apply(), 80)
+    expect figures_in(admin().get("/funds/1").body) == `9000.00,"balance":6000.00,"recipients":1`
+    expect_in_the_way(1, "max_award", "2500")
+    expect correct_fund(1, `"max_recipients":1`).status() == 200
+
+    expect admin().patch("/students/3", `{"withdrawn":true}`).status() == 200
+    expect run_match().int_at("offers") == 0
+
+    _ = admin().post("/awards/3000001/revoke", "")
+    expect run_match().int_at("offers") == 1 and awards() == ["bo 1 3000.00"]
   })
 }
