@@ -52,7 +52,7 @@ start again. Saved majors and counties are then rewritten, which takes seconds f
 | `POST /awards/:id/accept`, `/decline` | The award's student | |
 | `POST /awards/:id/revoke` | Officers | Returns an offered or accepted award to its fund |
 | `GET /unspent-funds` | Officers | The funds that have money left |
-| `GET /funds/:id/eligible-students` | Officers | Those who qualify, have `unmet_need` and aren't withdrawn. Each one's `stage` is `ready`, `not_applied`, `not_scored` or `declined` |
+| `GET /funds/:id/eligible-students` | Officers | Those who qualify, have `unmet_need` and aren't withdrawn. Each one's `stage` is `ready`, `not_applied`, `not_scored` or `declined`, or if only a limit is in the way, `at_max_award`, `fund_full` or `below_min_award` |
 | `GET /healthz` | Anyone | |
 
 Amounts are JSON numbers, in dollars with up to two places. A list has up to 200 `items`, and a `next`

@@ -4,7 +4,8 @@ import server/scenarios { Reply }
 import server/test_db
 import ./database
 import ./helpers {
-  Person, add_account, add_fund, admin, awards, enroll, race, run_match, test_keys, with_server,
+  Person, add_account, add_fund, admin, awards, eligible_for, enroll, race, run_match, test_keys,
+  with_server,
 }
 import ./main
 
@@ -104,6 +105,11 @@ fn scored_applicants(caps: [Str]) -> List<Person> {
 
 fn shown(fund: Int, member: Str) -> Text { admin().get("/funds/{fund}").json_at(member) }
 
+// Each eligible student's name and stage.
+fn stages(fund: Int) -> Text {
+  eligible_for(fund).map(line => "{line.cut(' ').0} {line.words().last() else ""}").join(", ")
+}
+
 test "a fund is spread over several students, and keeps what's too little to offer" {
   with_server(() => {
     _ = scored_applicants(["3000"; 4])
@@ -115,8 +121,11 @@ test "a fund is spread over several students, and keeps what's too little to off
       == `5600.00,"max_award":2000.00,"min_award":500.00,"balance":400.00,"recipients":3`
     expect run_match().int_at("offers") == 0
     expect admin().get("/unspent-funds").json_at("items.0.balance") == "400.00"
+    expect stages(fund)
+      == "ann at_max_award, bo at_max_award, cy below_min_award, di below_min_award"
 
     expect not correct_fund(fund, `"min_award":null`).contains("min_award")
+    expect stages(fund) == "ann at_max_award, bo at_max_award, cy ready, di ready"
     expect run_match().int_at("offers") == 1 and awards() == first_awards + ["cy {fund} 400.00"]
     expect shown(fund, "recipients") == "3"
   })
@@ -128,10 +137,12 @@ fn pass_on_a_place() -> (Person, Int) {
   fund = add_limited_fund("10000", `"max_award":2500,"max_recipients":2`)
   expect run_match().int_at("offers") == 2
   expect awards() == ["ann {fund} 2500.00", "bo {fund} 2500.00"]
+  expect stages(fund) == "ann at_max_award, bo at_max_award, cy fund_full"
   expect run_match().int_at("offers") == 0
 
   _ = [ann.answer(ann.award(1), "accept"), bo.answer(bo.award(1), "decline")]
   expect shown(fund, "recipients") == "1" and shown(fund, "balance") == "7500.00"
+  expect stages(fund) == "ann at_max_award, bo declined, cy ready"
   expect run_match().int_at("offers") == 1
   expect awards() == ["ann {fund} 2500.00", "cy {fund} 2500.00"]
   (ann, fund)
@@ -145,6 +156,7 @@ test "an award of a fixed size passes over someone who needs a cent less" {
   with_server(() => {
     _ = scored_applicants(["999.99", "1000", "3000", "3000"])
     fund = add_limited_fund("2000", `"min_award":1000,"max_award":1000`)
+    expect stages(fund) == "ann below_min_award, bo ready, cy ready, di ready"
     expect run_match().int_at("offers") == 2
     expect awards() == ["bo {fund} 1000.00", "cy {fund} 1000.00"]
   })
@@ -169,6 +181,27 @@ test "when two officers match at once, a fund's places are filled once" {
 
     expect [first.int_at("offers"), second.int_at("offers")].sorted() == [0, 2]
     expect awards() == ["ann {fund} 1000.00", "bo {fund} 1000.00"]
+  })
+}
+
+// ## Eligible students
+
+test "only a stage that would be ready gives way to a limit, and then to the first that applies" {
+  with_server(() => {
+    _ = [scored_applicants(["3000"; 2]).size, enroll("cy").apply(), enroll("di").id]
+    fund = add_limited_fund("500", `"min_award":500,"max_award":500,"max_recipients":1`)
+    _ = run_match()
+    waiting = "cy not_scored, di not_applied"
+    expect stages(fund) == "ann at_max_award, bo fund_full, {waiting}"
+
+    _ = correct_fund(fund, `"max_award":null`)
+    expect stages(fund) == "ann below_min_award, bo fund_full, {waiting}"
+    _ = correct_fund(fund, `"max_recipients":2`)
+    expect stages(fund) == "ann below_min_award, bo below_min_award, {waiting}"
+
+    // With no minimum, no limit is in the way, though the fund is empty.
+    _ = correct_fund(fund, `"min_award":null`)
+    expect stages(fund) == "ann ready, bo ready, {waiting}"
   })
 }
 
@@ -200,6 +233,7 @@ test "a limit can't be put below what's held, and no correction changes an award
     expect admin().get("/awards").body == before
 
     expect admin().post("/awards/{ann.award(1)}/revoke", "").status() == 200
+    expect stages(fund) == "ann below_min_award, bo declined, cy at_max_award"
     expect shown(fund, "recipients") == "2" and run_match().int_at("offers") == 0
   })
 }
@@ -248,7 +282,7 @@ test "an award from before the upgrade counts toward the limits, even once its s
     expect correct_fund(1, `"max_recipients":1`).status() == 200
 
     expect admin().patch("/students/3", `{"withdrawn":true}`).status() == 200
-    expect run_match().int_at("offers") == 0
+    expect stages(1) == "bo fund_full" and run_match().int_at("offers") == 0
 
     _ = admin().post("/awards/3000001/revoke", "")
     expect run_match().int_at("offers") == 1 and awards() == ["bo 1 3000.00"]

@@ -19,7 +19,15 @@ fn list_unspent_funds(officer: Officer, paging: Paging) -> Page<ledger.Fund> {
 }
 
 // `ready` if matching can offer a student this fund's money, and otherwise why it can't.
-type Stage = ready | not_applied | not_scored | declined
+type Stage =
+  | ready
+  | not_applied
+  | not_scored
+  | declined
+  | at_max_award
+  | fund_full
+  | below_min_award
+
 Stage is Json
 Stage is Row
 
@@ -33,13 +41,16 @@ fn list_eligible_students(
   id: Int,
   paging: Paging,
 ) -> Page<Eligible> {
-  asked = error.found(tx.find<ledger.Fund>(ledger.funds(officer), id)).restrictions
+  fund = error.found(tx.find<ledger.Fund>(ledger.funds(officer), id))
+  asked = fund.restrictions
   rows: sql.Rows<Eligible> = """
     select need.id as student_id, need.name, need.unmet_need,
       case
         when {id} = any(need.declined_fund_ids) then 'declined'
         when exists (select 1 from {access.counted_scores(officer)} where score.student_id = need.id)
-          then 'ready'
+          then (select {stage_once_scored(fund)}
+            from (select coalesce(sum(award.amount), 0) as share from {access.standing_awards(officer)}
+              where award.student_id = need.id and award.fund_id = {id}) held)
         when exists (select 1 from {access.applications(officer)}
           where application.student_id = need.id) then 'not_scored'
         else 'not_applied'
@@ -51,4 +62,19 @@ fn list_eligible_students(
       and ({asked.min_gpa is none} or need.gpa >= {asked.min_gpa})
     """
   tx.page<Eligible>(rows, "student_id", paging.page())
+}
+
+// The first of the fund's limits that's in the way of a student with this `need` and `held.share`.
+// A limit that it doesn't have is null, so no comparison with it holds, and `least` leaves it out.
+fn stage_once_scored(fund: ledger.Fund) -> sql.Fragment<Stage> {
+  is_full = fund.max_recipients is some(most) and fund.recipients >= most
+  """
+    case
+      when held.share >= {fund.max_award}::numeric then 'at_max_award'
+      when held.share = 0 and {is_full} then 'fund_full'
+      when least(need.unmet_need, {fund.balance}::numeric, {fund.max_award}::numeric - held.share)
+        < {fund.min_award}::numeric then 'below_min_award'
+      else 'ready'
+    end
+    """
 }
