@@ -20,6 +20,8 @@ type Pick = Int where 0 <= it <= 15
 type Points = Int where 0 <= it <= 4
 type Usd = Decimal(2)
 type Money = Usd where 0 <= it <= 9.99
+type Limit = Usd where 0.01 <= it <= 3.99
+type Places = Int where 1 <= it <= 3
 type Gpa = Decimal(2) where 2.99 <= it <= 3.01
 type Major = art | law | music
 type County = kern | inyo | mono
@@ -50,13 +52,24 @@ type Action =
   | set_withdrawn(Student, Bool)
   | set_donated(Fund, Money)
   | set_asked(Fund, Asked)
+  | set_max_award(Fund, Limit?)
+  | set_min_award(Fund, Limit?)
+  | set_max_recipients(Fund, Places?)
 
 type Actions = List<Action> where it.size <= 20
 
 // ## The model
 
 data Record { name: Text, profile: Profile, cost: Usd, aid: Usd, is_withdrawn: Bool = false }
-data Gift { donated: Usd, asked: Asked }
+
+data Gift {
+  donated: Usd,
+  asked: Asked,
+  max_award: Limit? = none,
+  min_award: Limit? = none,
+  max_recipients: Places? = none,
+}
+
 data Held { student: Int, fund: Int, amount: Usd, status: Status }
 
 data Model {
@@ -101,8 +114,43 @@ const all_students = [0, 1, 2, 3, 4]
 const all_members = [0, 1, 2]
 const all_funds = [0, 1, 2, 3]
 
+fn Model.share(self, student: Int, fund: Int) -> Usd {
+  @awards.filter(a => a.stands() and a.student == student and a.fund == fund).sum(a => a.amount)
+}
+
+fn Model.recipients(self, fund: Int) -> List<Int> {
+  all_students.filter(student => @share(student, fund) > 0)
+}
+
+fn Model.is_within_limits(self, fund: Int) -> Bool {
+  if @funds[fund].max_recipients is some(most) and @recipients(fund).size > most { return false }
+  most = @funds[fund].max_award else return true
+  all_students.all(student => @share(student, fund) <= most)
+}
+
+fn Model.is_full_for(self, student: Int, fund: Int) -> Bool {
+  most = @funds[fund].max_recipients else return false
+  not @recipients(fund).has(student) and @recipients(fund).size == most
+}
+
+// The least of their need, the balance and what's left of `max_award`, found a cent at a time.
+fn Model.most_for(self, student: Int, fund: Int) -> Usd {
+  (left, need, share) = (@left_in(fund), @need_of(student), @share(student, fund))
+  var amount: Usd = 0
+  while amount < left and amount < need {
+    if @funds[fund].max_award is some(most) and share + amount == most { break }
+    amount += 0.01
+  }
+
+  amount
+}
+
+fn Model.is_too_small(self, amount: Usd, fund: Int) -> Bool {
+  @funds[fund].min_award is some(least) and amount < least
+}
+
 fn Model.is_sound(self) -> Bool {
-  all_funds.all(fund => @left_in(fund) >= 0)
+  all_funds.all(fund => @left_in(fund) >= 0 and @is_within_limits(fund))
     and all_students.all(student => @need_of(student) >= 0)
     and @awards.all(a => not a.stands() or @qualifies(a.student, a.fund))
 }
@@ -124,20 +172,23 @@ fn Model.ranking(self) -> List<Int> {
 fn Model.stage(self, student: Int, fund: Int) -> Text {
   if not @applied.has(student) { return "not_applied" }
   if @has_declined(student, fund) { return "declined" }
-  if @ranking().has(student) { "ready" } else { "not_scored" }
+  if not @ranking().has(student) { return "not_scored" }
+  if @funds[fund].max_award is some(most) and @share(student, fund) == most {
+    return "at_max_award"
+  }
+
+  if @is_full_for(student, fund) { return "fund_full" }
+  if @is_too_small(@most_for(student, fund), fund) { "below_min_award" } else { "ready" }
 }
 
-// Hands out money a cent at a time.
 fn Model.run(edit self) -> Text {
   first_new = @awards.size
   for student in @ranking() {
     if @students[student].is_withdrawn { continue }
     for fund in all_funds.sorted_by(fund => -@tests_of(student, fund).size) {
       if not @qualifies(student, fund) or @has_declined(student, fund) { continue }
-      (left, need) = (@left_in(fund), @need_of(student))
-      var amount: Usd = 0
-      while amount < left and amount < need { amount += 0.01 }
-      if amount > 0 {
+      amount = @most_for(student, fund)
+      if amount > 0 and not @is_too_small(amount, fund) and not @is_full_for(student, fund) {
         @awards.push(Held { student, fund, amount, status: :offered })
       }
     }
@@ -155,6 +206,12 @@ fn Model.run(edit self) -> Text {
 fn Model.correct(edit self, change: fn(edit Model)) -> Text {
   var changed = copy self
   change(edit changed)
+  for gift in changed.funds {
+    if gift.min_award is some(least) and gift.max_award is some(most) and least > most {
+      return "400"
+    }
+  }
+
   if not changed.is_sound() { return "409" }
   self = changed
   "200"
@@ -200,6 +257,9 @@ fn Model.act(edit self, action: Action) -> Text {
     }
     :set_donated(fund, donated) => @correct(model => model.funds[fund].donated = donated)
     :set_asked(fund, asked) => @correct(model => model.funds[fund].asked = asked)
+    :set_max_award(fund, most) => @correct(model => model.funds[fund].max_award = most)
+    :set_min_award(fund, least) => @correct(model => model.funds[fund].min_award = least)
+    :set_max_recipients(fund, most) => @correct(model => model.funds[fund].max_recipients = most)
   }
 }
 
@@ -231,12 +291,18 @@ fn Campus.send(self, model: Model, action: Action) -> Text {
     :set_aid(student, aid) => @correct(student, "\{\"other_aid\":{aid}}")
     :set_profile(student, profile) => @correct(student, json.encode(profile))
     :set_withdrawn(student, is_withdrawn) => @correct(student, "\{\"withdrawn\":{is_withdrawn}}")
-    :set_donated(fund, donated) => admin().patch("/funds/{fund + 1}", "\{\"donated\":{donated}}")
-    :set_asked(fund, asked) =>
-      admin().patch("/funds/{fund + 1}", "\{\"restrictions\":{json.encode(asked)}}")
+    :set_donated(fund, donated) => correct_fund(fund, "donated", "{donated}")
+    :set_asked(fund, asked) => correct_fund(fund, "restrictions", json.encode(asked))
+    :set_max_award(fund, most) => correct_fund(fund, "max_award", json.encode(most))
+    :set_min_award(fund, least) => correct_fund(fund, "min_award", json.encode(least))
+    :set_max_recipients(fund, most) => correct_fund(fund, "max_recipients", json.encode(most))
   }
 
   "{reply.status()}"
+}
+
+fn correct_fund(fund: Int, member: Str, value: Str) -> Reply {
+  admin().patch("/funds/{fund + 1}", "\{\"{member}\":{value}}")
 }
 
 fn Campus.correct(self, student: Int, change: Str) -> Reply {
@@ -259,7 +325,17 @@ fn Campus.award_id(self, model: Model, at: Int) -> Int {
 type Mean = Decimal(4)
 
 data AwardRow is Json { id: Int, student_id: Int, fund_id: Int, amount: Usd, status: Status }
-data FundRow is Json { id: Int, donated: Usd, balance: Usd, restrictions: Asked }
+
+data FundRow is Json {
+  id: Int,
+  donated: Usd,
+  max_award: Limit?,
+  min_award: Limit?,
+  max_recipients: Places?,
+  balance: Usd,
+  recipients: Int,
+  restrictions: Asked,
+}
 
 data ScoreRow is Json { member_id: Int, points: Int, counts: Bool }
 data RankRow is Json { place: Int, student_id: Int, score: Mean, scored_by: Int }
@@ -293,8 +369,17 @@ fn shown_books() -> Books {
 
 fn Campus.expected_books(self, model: Model) -> Books {
   funds = all_funds.map(fund => {
-    Gift { donated, asked } = model.funds[fund]
-    FundRow { id: fund + 1, donated, balance: model.left_in(fund), restrictions: asked }
+    Gift { donated, asked, max_award, min_award, max_recipients } = model.funds[fund]
+    FundRow {
+      id: fund + 1,
+      donated,
+      max_award,
+      min_award,
+      max_recipients,
+      balance: model.left_in(fund),
+      recipients: model.recipients(fund).size,
+      restrictions: asked,
+    }
   })
 
   Books {
@@ -402,6 +487,29 @@ test "the server agrees with a plain model" (before: Actions, after: Actions) {
   with_server(() => {
     var (campus, model) = open_campus()
     campus.play(edit model, before + [:run] + after + [:run])
+  })
+}
+
+// Few series of actions set several limits before the money has gone, so here each fund starts with
+// its own.
+test "the server agrees with a plain model when the funds start with limits" (
+  limits: [(Limit?, Limit?, Places?); 4],
+  actions: Actions,
+) {
+  set_time_limit(5m)
+  with_server(() => {
+    var (campus, model) = open_campus()
+    for fund in all_funds {
+      (most, least, places) = limits[fund]
+      campus.play(edit model, [
+        :set_max_award(fund, most),
+        :set_min_award(fund, least),
+        :set_max_recipients(fund, places),
+      ])
+    }
+
+    campus.play(edit model, [:run, :apply(4), :score(0, 3, 4), :score(0, 4, 3)])
+    campus.play(edit model, actions + [:run])
   })
 }
 
