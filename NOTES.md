@@ -87,3 +87,4 @@ None.
   refused.
 - A run may use 1 GiB of memory, which holds about 2,000 funds whose lists are as long as they can
   be. Past that it fails with 500, and saves nothing.
+- A run may take 5 minutes, which is enough to save about a million awards.

@@ -247,5 +247,10 @@ pub Migrations is db.Schema {
         """,
       message: "The fund would have more recipients than its max_recipients. Revoke an award first.",
     ),
+    // Without this, Postgres may add up one fund's shares by reading every award in student order.
+    db.step(
+      "index_awards_by_share",
+      "create index award_by_share on award (fund_id, student_id); drop index award_by_fund",
+    ),
   ]
 }

@@ -1,11 +1,6 @@
 #!/usr/bin/env python3
 """Sends the largest requests that the limits allow, and matches a large university."""
-import concurrent.futures
-import os
-import subprocess
-import time
-
-from service import ADMIN, PORTS, call, is_healthy, timed, token_of, with_two_copies
+from service import ADMIN, call, execute, timed, token_of, while_healthy, with_two_copies
 
 MOST_MONEY = 10_000_000_000
 WIDE = "\N{GRADUATION CAP}"  # It takes 12 bytes once JSON has escaped it.
@@ -15,6 +10,7 @@ def send_largest_requests():
     labels = [f"{n:03}{WIDE * 97}" for n in range(200)]
     restrictions = {"majors": labels, "counties": labels, "min_gpa": 5}
     fund = {"name": WIDE * 200, "donated": MOST_MONEY, "restrictions": restrictions}
+    fund |= {"max_award": MOST_MONEY, "min_award": MOST_MONEY, "max_recipients": 1_000_000}
     student = {"name": WIDE * 200, "major": labels[-1], "county": labels[-1], "gpa": 5}
     student |= {"cost_of_attendance": MOST_MONEY, "other_aid": 0}
     for _ in range(200):
@@ -25,10 +21,6 @@ def send_largest_requests():
     call(ADMIN, "PATCH", "/funds/1", fund)
     for path in ["/funds", "/unspent-funds", "/applications", "/funds/1/eligible-students"]:
         assert len(timed(path, lambda: call(ADMIN, "GET", path))["items"]) == 200
-
-
-def execute(statements):
-    subprocess.run(["psql", "-q", os.environ["DATABASE_URL"], "-c", statements], check=True)
 
 
 def match_among_largest_funds():
@@ -72,14 +64,4 @@ def scene():
     match_large_university()
 
 
-# The health check fails if any request has held a core for a second.
-def scene_while_healthy():
-    with concurrent.futures.ThreadPoolExecutor(1) as pool:
-        work = pool.submit(scene)
-        while not work.done():
-            assert is_healthy(PORTS[0]), "the server failed its health check"
-            time.sleep(0.2)
-        work.result()
-
-
-with_two_copies(scene_while_healthy)
+with_two_copies(lambda: while_healthy(scene))

@@ -1,4 +1,5 @@
 """Starts the built program, and calls it, for the scripts beside this file."""
+import concurrent.futures
 import decimal
 import http.client
 import json
@@ -26,6 +27,10 @@ def call(token, method, path, body=None, status=200, copy=0):
     return json.loads(text, parse_float=decimal.Decimal)
 
 
+def execute(statements):
+    subprocess.run(["psql", "-q", os.environ["DATABASE_URL"], "-c", statements], check=True)
+
+
 def timed(label, work):
     began = time.monotonic()
     result = work()
@@ -48,6 +53,16 @@ def is_healthy(port):
         return connection.getresponse().status == 200
     except OSError:
         return False
+
+
+# The health check fails if any request has held a core for a second.
+def while_healthy(scene):
+    with concurrent.futures.ThreadPoolExecutor(1) as pool:
+        work = pool.submit(scene)
+        while not work.done():
+            assert is_healthy(PORTS[0]), "the server failed its health check"
+            time.sleep(0.2)
+        work.result()
 
 
 def wait_until_up(port):
