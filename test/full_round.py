@@ -38,7 +38,12 @@ def random_fund():
     asked["counties"] = chance.sample(COUNTIES, chance.choice([0, 0, 5]))
     asked["min_gpa"] = chance.choice([None, 3, 3.5])
     cents = chance.randrange(1_200_000 * STUDENTS // FUNDS)
-    return {"name": "A fund", "donated": cents / 100, "restrictions": asked}
+    fund = {"name": "A fund", "donated": cents / 100, "restrictions": asked}
+    if chance.random() < 0.5:
+        fund["max_award"] = chance.choice([None, 2000, 2500.50])
+        fund["min_award"] = chance.choice([None, 500, 2000])
+        fund["max_recipients"] = chance.choice([None, 2, 20])
+    return fund
 
 
 def random_student():
@@ -69,20 +74,31 @@ def qualifies(student, fund):
     )
 
 
+def could_offer(fund, need, share):
+    amount = min(need, fund["balance"], fund.get("max_award", fund["donated"]) - share)
+    has_place = share > 0 or fund["recipients"] != fund.get("max_recipients")
+    return has_place and amount > 0 and amount >= fund.get("min_award", 0)
+
+
 def check_books():
     funds = {fund["id"]: fund for fund in every_row("/funds")}
     students = {student["id"]: student for student in every_row("/students")}
     spent, held, declined = collections.Counter(), collections.Counter(), set()
+    shares = collections.defaultdict(collections.Counter)
     for award in every_row("/awards"):
+        assert award["amount"] >= funds[award["fund_id"]].get("min_award", 0), award
         assert qualifies(students[award["student_id"]], funds[award["fund_id"]]), award
         if award["status"] == "declined":
             declined.add((award["student_id"], award["fund_id"]))
         else:
             spent[award["fund_id"]] += award["amount"]
             held[award["student_id"]] += award["amount"]
+            shares[award["fund_id"]][award["student_id"]] += award["amount"]
 
     for id, fund in funds.items():
         assert 0 <= fund["balance"] == fund["donated"] - spent[id], fund
+        assert len(shares[id]) == fund["recipients"] <= fund.get("max_recipients", STUDENTS), fund
+        assert max(shares[id].values(), default=0) <= fund.get("max_award", fund["donated"]), fund
     unspent = [fund for fund in funds.values() if fund["balance"] > 0]
     assert unspent == every_row("/unspent-funds")
     for id, student in students.items():
@@ -90,7 +106,9 @@ def check_books():
         assert held[id] <= cap, student
         if held[id] < cap and not student["withdrawn"]:
             for fund in unspent:
-                assert not qualifies(student, fund) or (id, fund["id"]) in declined, (student, fund)
+                if qualifies(student, fund) and (id, fund["id"]) not in declined:
+                    share = shares[fund["id"]][id]
+                    assert not could_offer(fund, cap - held[id], share), (student, fund)
 
 
 def awards_of(student_id):
