@@ -1,7 +1,7 @@
 // Decides who is offered how much, and from which fund. It reads and saves nothing.
 import json
 import sql { Row }
-import ./limits { Limits }
+import ./limits { Limits, allows_recipients, allows_share, least_cents }
 import ./money { Amount, PositiveAmount, Usd }
 import ./restrictions { Profile, Restrictions, kinds_of, meets }
 
@@ -16,7 +16,7 @@ pub data Fund {
 
 pub Fund is Row
 
-pub fn Fund.share_of(self, student_id: Int) -> Usd { @shares.value.get(student_id) else 0 }
+fn Fund.share_of(self, student_id: Int) -> Usd { @shares.value.get(student_id) else 0 }
 
 // `place` is their place in the ranking, where 1 is the best.
 pub data Applicant {
@@ -63,30 +63,99 @@ pub spec fn cents_to(offers: [Offer], applicant: Int) -> Int {
   offers.sum(offer => if offer.applicant == applicant { offer.amount.units } else { 0 })
 }
 
-// Whether all of a fund's money went to the applicants up to and including `last`.
-spec fn is_used_up_by(offers: [Offer], fund: Int, balance: Usd, last: Int) -> Bool {
-  cents_from(offers, fund) == balance.units
-    and every offer in offers { offer.fund != fund or offer.applicant <= last }
+pub spec fn cents_between(offers: [Offer], applicant: Int, fund: Int) -> Int {
+  offers.sum(offer => if offer.applicant == applicant and offer.fund == fund {
+    offer.amount.units
+  } else {
+    0
+  })
 }
 
-// Whether the first `count` applicants each got all that they need, or all that was left for them.
+// A student's share before the run.
+pub spec fn cents_held(fund: Fund, student_id: Int) -> Int {
+  match fund.shares.value.get(student_id) {
+    some(share) => share.units
+    none => 0
+  }
+}
+
+// Whether an offer is from the fund at `f`, and to someone who had no share of it.
+spec fn takes_place(offer: Offer, ranked: [Applicant], fund: Fund, f: Int) -> Bool {
+  offer.fund == f
+    and offer.applicant < ranked.size
+    and cents_held(fund, ranked[offer.applicant].id) == 0
+}
+
+pub spec fn recipients_after(offers: [Offer], ranked: [Applicant], fund: Fund, f: Int) -> Int {
+  fund.shares.value.size + offers.count(offer => takes_place(offer, ranked, fund, f))
+}
+
+// Whether a fund has too little left for an offer, and gave nothing to anyone after `last`.
+spec fn is_used_up_by(offers: [Offer], fund: Fund, f: Int, last: Int) -> Bool {
+  fund.balance.units - cents_from(offers, f) < least_cents(fund.limits)
+    and every offer in offers { offer.fund != f or offer.applicant <= last }
+}
+
+// Whether a fund has no place left, and gave none to anyone after `last`.
+spec fn is_filled_by(offers: [Offer], ranked: [Applicant], fund: Fund, f: Int, last: Int) -> Bool {
+  not allows_recipients(fund.limits, recipients_after(offers, ranked, fund, f) + 1)
+    and every offer in offers {
+      not takes_place(offer, ranked, fund, f) or offer.applicant <= last
+    }
+}
+
+// Whether the fund at `f` could offer the applicant at `a` no more, even if it had given nothing to
+// anyone after them.
+spec fn is_closed_to(offers: [Offer], ranked: [Applicant], fund: Fund, f: Int, a: Int) -> Bool {
+  if not (0 <= a < ranked.size) { return false }
+  share = cents_held(fund, ranked[a].id) + cents_between(offers, a, f)
+  is_used_up_by(offers, fund, f, a)
+    or not allows_share(fund.limits, share + least_cents(fund.limits))
+    or (share == 0 and is_filled_by(offers, ranked, fund, f, a))
+}
+
+// Whether the first `count` applicants each got all that the funds could offer them.
 spec fn are_served(offers: [Offer], ranked: [Applicant], funds: [Fund], count: Int) -> Bool {
   every a in 0..min(count, ranked.size) {
     every f in 0..funds.size {
-      if cents_to(offers, a) < ranked[a].unmet_need.units and may_have(ranked[a], funds[f]) {
-        is_used_up_by(offers, f, funds[f].balance, a)
+      if ranked[a].unmet_need.units - cents_to(offers, a) >= least_cents(funds[f].limits)
+          and may_have(ranked[a], funds[f]) {
+        is_closed_to(offers, ranked, funds[f], f, a)
       }
     }
   }
 }
 
-// Whether each offer came after all the earlier funds that its applicant may have were used up.
+// Whether each offer came after all the earlier funds that could have made it were closed to its
+// applicant.
 spec fn are_drawn_in_order(offers: [Offer], ranked: [Applicant], funds: [Fund]) -> Bool {
   every offer in offers {
     every f in 0..min(offer.fund, funds.size) {
-      if offer.applicant < ranked.size and may_have(ranked[offer.applicant], funds[f]) {
-        is_used_up_by(offers, f, funds[f].balance, offer.applicant)
+      if offer.applicant < ranked.size
+          and may_have(ranked[offer.applicant], funds[f])
+          and offer.amount.units >= least_cents(funds[f].limits) {
+        is_closed_to(offers, ranked, funds[f], f, offer.applicant)
       }
+    }
+  }
+}
+
+// A fund that's already past a limit gives nothing that adds to it.
+spec fn are_within_limits(offers: [Offer], ranked: [Applicant], funds: [Fund]) -> Bool {
+  every f in 0..funds.size {
+    recipients = recipients_after(offers, ranked, funds[f], f)
+    (recipients == funds[f].shares.value.size or allows_recipients(funds[f].limits, recipients))
+      and every a in 0..ranked.size {
+        given = cents_between(offers, a, f)
+        given == 0 or allows_share(funds[f].limits, cents_held(funds[f], ranked[a].id) + given)
+      }
+  }
+}
+
+spec fn are_one_to_a_pair(offers: [Offer]) -> Bool {
+  every i in 0..offers.size {
+    every j in 0..i {
+      offers[i].applicant != offers[j].applicant or offers[i].fund != offers[j].fund
     }
   }
 }
@@ -101,14 +170,25 @@ spec fn are_left(balances: [Usd], offers: [Offer], funds: [Fund]) -> Bool {
   }
 }
 
+spec fn are_counted(
+  recipients: [Int],
+  offers: [Offer],
+  ranked: [Applicant],
+  funds: [Fund],
+) -> Bool {
+  recipients.size == funds.size and every f in 0..funds.size {
+    recipients[f] == recipients_after(offers, ranked, funds[f], f)
+  }
+}
+
 // `ranked` has the best-scored applicant first. Each in turn draws on the funds, in their order,
 // until their need is met or none has more to offer them. `pause` is called before each.
 pub fn allocate(ranked: [Applicant], funds: [Fund], pause: fn()) -> List<Offer> {
-  // No offer is empty, breaks a restriction or comes from a fund that the student declined.
+  // No offer is too small, breaks a restriction or comes from a fund that the student declined.
   claim every offer in result {
     offer.applicant < ranked.size
       and offer.fund < funds.size
-      and offer.amount > 0
+      and offer.amount.units >= least_cents(funds[offer.fund].limits)
       and may_have(ranked[offer.applicant], funds[offer.fund])
   }
 
@@ -118,31 +198,42 @@ pub fn allocate(ranked: [Applicant], funds: [Fund], pause: fn()) -> List<Offer> 
   // Nobody gets more than they need.
   claim is_within_need(result, ranked)
 
-  // Nobody is left short while money that they may have stays unspent or goes to a lower place.
+  // No share or number of recipients is taken past its limit.
+  claim are_within_limits(result, ranked, funds) and are_one_to_a_pair(result)
+
+  // Nobody is left short while money that could be offered them stays unspent or goes to a lower
+  // place.
   claim are_served(result, ranked, funds, ranked.size)
 
-  // Nobody draws on a fund while an earlier one that they may have has money left.
+  // Nobody draws on a fund while an earlier one could have made them that offer.
   claim are_drawn_in_order(result, ranked, funds)
 
   var offers = List<Offer>()
   var balances: List<Usd> = funds.map(fund => fund.balance)
   var recipients: List<Int> = funds.map(fund => fund.shares.value.size)
   for a, applicant in ranked {
-    invariant are_left(balances, offers, funds)
+    invariant are_left(balances, offers, funds) and are_counted(recipients, offers, ranked, funds)
     invariant is_within_need(offers, ranked) and are_served(offers, ranked, funds, a)
     invariant are_drawn_in_order(offers, ranked, funds)
+    invariant are_within_limits(offers, ranked, funds) and are_one_to_a_pair(offers)
     invariant every offer in offers { offer.applicant < a }
 
     pause()
     var need: Usd = applicant.unmet_need
     for f, fund in funds {
-      invariant are_left(balances, offers, funds)
+      invariant are_left(balances, offers, funds) and are_counted(recipients, offers, ranked, funds)
       invariant is_within_need(offers, ranked) and are_served(offers, ranked, funds, a)
       invariant are_drawn_in_order(offers, ranked, funds)
-      invariant every offer in offers { offer.applicant <= a }
+      invariant are_within_limits(offers, ranked, funds) and are_one_to_a_pair(offers)
+      invariant every offer in offers {
+        offer.applicant < a or (offer.applicant == a and offer.fund < f)
+      }
+
       invariant need >= 0 and need.units + cents_to(offers, a) == applicant.unmet_need.units
       invariant every g in 0..f {
-        if need > 0 and may_have(applicant, funds[g]) { balances[g] == 0 }
+        if need.units >= least_cents(funds[g].limits) and may_have(applicant, funds[g]) {
+          is_closed_to(offers, ranked, funds[g], g, a)
+        }
       }
 
       if need == 0 { break }

@@ -12,6 +12,28 @@ pub data Limits {
 
 pub Limits is Row
 
+// The smallest offer that a fund can make, which is a cent unless it has a minimum.
+pub spec fn least_cents(limits: Limits) -> Int {
+  match limits.min_award {
+    some(least) => least.units
+    none => 1
+  }
+}
+
+pub spec fn allows_share(limits: Limits, cents: Int) -> Bool {
+  match limits.max_award {
+    some(most) => cents <= most.units
+    none => true
+  }
+}
+
+pub spec fn allows_recipients(limits: Limits, count: Int) -> Bool {
+  match limits.max_recipients {
+    some(most) => count <= most
+    none => true
+  }
+}
+
 // What a fund offers an applicant, if anything. Their `share` is zero unless they're one of its
 // `recipients`.
 pub fn Limits.offer(self, need: Usd, balance: Usd, share: Usd, recipients: Int) -> Usd? {
