@@ -12,9 +12,10 @@ Postgres 14 or later has to be installed. This starts the service on a developme
 
 For production, `stet release` builds it into out/. Set `DATABASE_URL` and `ADMIN_TOKEN`, and if you
 need them, `HOST`, `PORT` and `HOSTS` (the names that it answers to). It migrates the database as it
-starts, and several copies can share one. When upgrading from a release that has no `withdrawn`, stop
-the old copies first: the database refuses their writes if those break the newer rules, and they won't
-start again. Saved majors and counties are then rewritten, which takes seconds for 50,000 students.
+starts, and several copies can share one. When upgrading from a release that has no limits on funds,
+stop the old copies first. They'd ignore `min_award`, the database refuses their writes if those break
+the newer rules, and they won't start again. If that release has no `withdrawn` either, saved majors
+and counties are then rewritten, which takes seconds for 50,000 students.
 
 `ADMIN_TOKEN` signs in the first officer. Here's a whole round, in a shell that has it too:
 
@@ -47,7 +48,7 @@ start again. Saved majors and counties are then rewritten, which takes seconds f
 | `PUT /applications/:id/score` | The committee | `points`, from 0 to 100 |
 | `GET /conflicts`, `GET /scores` | Officers, or a member for their own | A score says whether it `counts` |
 | `GET /ranking` | Officers | The order in which matching serves applicants |
-| `POST /matching` | Officers | Offers what's left to those who still need it and aren't withdrawn |
+| `POST /matching` | Officers | Offers what's left to those who still need it and aren't withdrawn, within each fund's limits |
 | `GET /awards` | Officers, or a student for their own | Can be narrowed by `?student_id=` and `?fund_id=` |
 | `POST /awards/:id/accept`, `/decline` | The award's student | |
 | `POST /awards/:id/revoke` | Officers | Returns an offered or accepted award to its fund |
@@ -78,15 +79,19 @@ apostrophe for any of ‘ ’ ʻ and ʼ. Nothing more is guessed: "St Marys" is 
 A proof here knows which values a statement is given, but not what the database does with them. So
 each one starts at the rows that were read, and stops at the call that saves.
 
-**Proved of a matching run** (src/plan.stet and src/matching.stet), whatever balances, needs,
-declines and places in the ranking it reads, and in whatever order, as long as no student or fund is
-read twice:
+**Proved of a matching run** (src/plan.stet and src/matching.stet), whatever balances, limits,
+shares, needs, declines and places in the ranking it reads, and in whatever order, as long as no student
+or fund is read twice:
 - Each award meets its fund's restrictions, and isn't from a fund that the student declined.
 - The awards take no more from a fund than its balance, and give nobody more than their unmet need.
-- If an applicant is left short, every fund that they could have had is used up, and none of it goes
-  to someone with a lower place.
-- Nobody draws on a fund while another that they could have had has money left, if that other has
-  more kinds of restriction, or as many and is older.
+- No award is below its fund's `min_award`, takes a share above `max_award`, or takes the number of
+  recipients above `max_recipients`. A fund makes an applicant one award at most.
+- If an applicant is left short, no fund that they could have had can offer them more within its
+  limits, even if it had given nothing to anyone with a lower place. So one with no limits is used up,
+  and none of it goes to a lower place.
+- Nobody gets an award from a fund while another that they could have had could offer them more, if
+  that other has more kinds of restriction, or as many and is older. That leaves out an award that's
+  below the other's `min_award`.
 - A run that succeeds saves exactly those awards, once. Each one's id follows on from the last id
   that was read for its student, whoever else gets an award (src/award_ids.stet).
 
@@ -97,6 +102,8 @@ read twice:
 
 **Checked by the database at every commit,** whichever route or copy writes (src/database.stet):
 - No fund is overdrawn, no student is above their cap, and no standing award breaks a restriction.
+- No share is above its fund's `max_award`, no fund has more recipients than its `max_recipients`, and
+  no `min_award` is above its `max_award`.
 - No award is added for a student who's withdrawn.
 - An award keeps its student, fund and amount, and is never deleted or brought back. A balance is
   what was donated less the awards that stand, so a decline can't be refunded twice.
@@ -106,9 +113,12 @@ read twice:
   plain spaces.
 
 **Only tested:**
-- The SQL that works out balances, needs, declines and places, including that a conflicted score
-  and a withdrawn student drop out, the two reports, and the totals in a run's reply. They're compared
-  with a plain model after each of a series of generated actions (src/model.tests).
+- The SQL that works out balances, shares, recipients, needs, declines and places, including that a
+  conflicted score and a withdrawn student drop out, the two reports and their stages, and the totals
+  in a run's reply. They're compared with a plain model after each of a series of generated actions
+  (src/model.tests).
+- That no offer shrinks to make room for another fund's minimum, and which values a limit takes
+  (src/limits.tests).
 - That a run starts again if a conflict is declared, or a student that it would make an offer to is
   withdrawn, while it's under way.
 - That matching, the database and the report of eligible students agree on who meets a restriction
@@ -124,3 +134,5 @@ read twice:
 
 The scripts in test/ race two real copies of the server, and match 50,000 applicants against 2,000
 funds, which takes seconds and mustn't fail the health check. They need Python 3 and psql.
+slow/many_awards.py is run by hand. It has limited funds make 250,000 awards in one run, which takes
+about a minute.
