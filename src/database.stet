@@ -252,5 +252,22 @@ pub Migrations is db.Schema {
       "index_awards_by_share",
       "create index award_by_share on award (fund_id, student_id); drop index award_by_fund",
     ),
+    // After a run has been rolled back, Postgres may read all of that index to find one student's
+    // awards. So it's undone, and the rule's `+ 0` keeps Postgres from going in student order.
+    db.step(
+      "index_awards_by_fund_again",
+      "create index award_by_fund on award (fund_id); drop index award_by_share",
+    ),
+    db_rules.always(
+      "each_share_is_within_max_award",
+      "fund",
+      """
+        max_award is null or not exists (select 1 from award
+          where award.fund_id = fund.id and award.stands
+          group by award.student_id + 0 having sum(award.amount) > fund.max_award)
+        """,
+      message: "A student's share would be above the fund's max_award. Revoke an award first.",
+    ),
+    db_rules.drop("shares_are_within_max_award"),
   ]
 }
