@@ -87,6 +87,5 @@ None.
   refused.
 - A run may use 1 GiB of memory, which holds about 2,000 funds whose lists are as long as they can
   be. Past that it fails with 500, and saves nothing.
-- A run may take 5 minutes, which is enough to save about a million awards if nothing makes it start
-  again. One of 250,000 awards ran out of time while funds were being corrected. It then gets 503, and
-  has saved all of its awards or none, so run it again.
+- A run may take 5 minutes, and one that makes 250,000 awards takes a minute or two. Past that limit it
+  gets 503, and has saved all of its awards or none, so run it again.
