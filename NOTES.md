@@ -1,7 +1,9 @@
 # Notes
 
 ## Open questions
-None.
+- Should the committee see `awarded` and `unmet_need`? They were asked for on each application in
+  `GET /applications`, which members read too. But they add up to a student's cap, so rule 7 keeps
+  them from members. For now a member's list has neither, and `?has_award=true` or `false` gets 403.
 
 ## Rules that must always hold
 1. A donor's money only goes to students who meet the donor's restrictions.
@@ -22,6 +24,10 @@ None.
     they stay so, even by a run that was already under way.
 11. No share is ever above its fund's `max_award`, and no fund ever has more recipients than its
     `max_recipients`, over any number of runs, even when two officers act at once.
+12. An application's `awarded` and `unmet_need` agree with the student's awards and cap as they stand
+    at that moment, after any run, answer, revocation or correction.
+13. While nothing changes, each application is in exactly one of an officer's two lists by
+    `has_award`, once.
 
 ## Other rules
 - A database holds one round, with one application for each student.
@@ -47,6 +53,10 @@ None.
 - A withdrawn student keeps their cap, application, scores, place in the ranking and awards, which
   can still be accepted, declined and revoked. Once they're no longer withdrawn they're in the next
   run as usual, and nothing is taken back from anyone.
+- An application's `awarded` is the sum of the student's offered and accepted awards, from all funds
+  and runs, and its `unmet_need` is their cap less that. A withdrawn student's has both too.
+- `?has_award=true` lists the applications whose `awarded` is above zero, and `false` the others. Any
+  other value gets 400, even an empty one.
 - A student whose other aid is above their cost has a cap of zero.
 - A student has to meet every restriction that a fund has. An empty list restricts nothing, and a
   student with no GPA doesn't meet a minimum.
