@@ -157,6 +157,8 @@ pub fn applicant_names() -> sql.Rows<ApplicantName> {
 }
 
 // The committee scores on merit, so it doesn't see anyone's finances.
+pub fn sees_finances(user: User) -> Bool { user.role is :officer | :student }
+
 pub fn students_seen_by(user: User) -> sql.Rows<Students> {
   match user.role {
     :officer => Students.rows().read_only()

@@ -8,22 +8,47 @@ import server/row_ids { Id }
 import server/verbs { Verbs }
 import ./access { Applications, Student, User }
 import ./inputs { Paging }
+import ./ledger
+import ./money { Usd }
 
 pub fn add_routes(edit router: access.Router) {
   router.read("GET /applications", list_applications)
   router.change("POST /applications", apply)
 }
 
-data Listed is Json, Row { id: Int, student_id: Int, name: Text, major: Text, statement: Text }
+// The two amounts are left out for a caller who doesn't see finances.
+data Listed is Json, Row {
+  id: Int,
+  student_id: Int,
+  name: Text,
+  major: Text,
+  statement: Text,
+  awarded: Usd?,
+  unmet_need: Usd?,
+}
 
 fn list_applications(user: User, paging: Paging) -> Page<Listed> {
-  rows: sql.Rows<Listed> = """
+  rows = if access.sees_finances(user) { with_totals(user) } else { without_totals(user) }
+  db.page<Listed>(rows, "id", paging.page())
+}
+
+fn without_totals(user: User) -> sql.Rows<Listed> {
+  """
     select application.id, application.student_id, applicant.name, applicant.major,
-      application.statement
+      application.statement, null::numeric as awarded, null::numeric as unmet_need
     from {access.applications_seen_by(user)}
     join {access.applicant_names()} applicant on applicant.id = application.student_id
     """
-  db.page<Listed>(rows, "id", paging.page())
+}
+
+fn with_totals(user: User) -> sql.Rows<Listed> {
+  """
+    select application.id, application.student_id, applicant.name, applicant.major,
+      application.statement, total.awarded, total.unmet_need
+    from {access.applications_seen_by(user)}
+    join {access.applicant_names()} applicant on applicant.id = application.student_id
+    join {ledger.totals(user)} total on total.student_id = application.student_id
+    """
 }
 
 type Statement = Text where it.char_count() <= 10_000

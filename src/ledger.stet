@@ -3,7 +3,7 @@
 import json { Json }
 import sql { Row }
 import server/row_ids { Id }
-import ./access { Funds, Officer }
+import ./access { Funds, Officer, User }
 import ./money { Usd }
 import ./restrictions { Profile, Restrictions }
 
@@ -64,5 +64,19 @@ pub fn needs(officer: Officer) -> sql.Rows<Need> {
       array(select award.fund_id from {access.awards(officer)}
         where award.student_id = student.id and award.status = 'declined') as declined_fund_ids
     from {access.students_in_round(officer)}
+    """
+}
+
+pub data Total { student_id: Int, awarded: Usd, unmet_need: Usd }
+pub Total is Row
+
+// Has a row for each student whose finances the caller sees, even one who has withdrawn. It fails
+// with 403 for the committee.
+pub fn totals(user: User) -> sql.Rows<Total> {
+  """
+    select student.id as student_id, held.awarded, student.need_cap - held.awarded as unmet_need
+    from {access.students_seen_by(user)}
+    cross join lateral (select coalesce(sum(award.amount), 0) as awarded
+      from {access.awards_seen_by(user)} where award.student_id = student.id and award.stands) held
     """
 }

@@ -87,9 +87,12 @@ fn Model.left_in(self, fund: Int) -> Usd {
   @funds[fund].donated - @awards.filter(a => a.stands() and a.fund == fund).sum(a => a.amount)
 }
 
+fn Model.awarded(self, student: Int) -> Usd {
+  @awards.filter(a => a.stands() and a.student == student).sum(a => a.amount)
+}
+
 fn Model.need_of(self, student: Int) -> Usd {
-  held = @awards.filter(a => a.stands() and a.student == student).sum(a => a.amount)
-  max(@students[student].cost - @students[student].aid, 0) - held
+  max(@students[student].cost - @students[student].aid, 0) - @awarded(student)
 }
 
 // Has an item for each restriction that the fund has, which says whether the student meets it.
@@ -337,6 +340,7 @@ data FundRow is Json {
   restrictions: Asked,
 }
 
+data ApplicationRow is Json { student_id: Int, awarded: Usd, unmet_need: Usd }
 data ScoreRow is Json { member_id: Int, points: Int, counts: Bool }
 data RankRow is Json { place: Int, student_id: Int, score: Mean, scored_by: Int }
 data EligibleRow is Json { student_id: Int, unmet_need: Usd, stage: Text }
@@ -345,6 +349,7 @@ data Books {
   awards: List<AwardRow>,
   funds: List<FundRow>,
   unspent_funds: List<FundRow>,
+  applications: List<ApplicationRow>,
   scores: List<ScoreRow>,
   ranking: List<RankRow>,
   eligible_by_fund: List<List<EligibleRow>>,
@@ -359,6 +364,7 @@ fn shown_books() -> Books {
     awards: items("/awards"),
     funds: items("/funds"),
     unspent_funds: items("/unspent-funds"),
+    applications: items("/applications"),
     scores: items("/scores"),
     ranking: items("/ranking"),
     eligible_by_fund: all_funds.map(
@@ -386,6 +392,7 @@ fn Campus.expected_books(self, model: Model) -> Books {
     awards: @expected_awards(model),
     funds,
     unspent_funds: funds.filter(fund => fund.balance > 0),
+    applications: @expected_applications(model),
     scores: @expected_scores(model),
     ranking: @expected_ranking(model),
     eligible_by_fund: all_funds.map(fund => @expected_eligible(model, fund)),
@@ -400,6 +407,14 @@ fn Campus.expected_awards(self, model: Model) -> List<AwardRow> {
   })
 
   awards.sorted_by(award => award.id)
+}
+
+fn Campus.expected_applications(self, model: Model) -> List<ApplicationRow> {
+  model.applied.map(student => ApplicationRow {
+    student_id: @students[student].id,
+    awarded: model.awarded(student),
+    unmet_need: model.need_of(student),
+  })
 }
 
 fn Campus.expected_scores(self, model: Model) -> List<ScoreRow> {
