@@ -27,8 +27,20 @@ data Listed is Json, Row {
   unmet_need: Usd?,
 }
 
-fn list_applications(user: User, paging: Paging) -> Page<Listed> {
-  rows = if access.sees_finances(user) { with_totals(user) } else { without_totals(user) }
+// A Bool in a query would also take such words as "1" and "off".
+type TrueOrFalse = Text where it == "true" or it == "false", "has to be true or false"
+
+// An empty value is refused, since the whole list could be taken for a narrowed one.
+data Filter { has_award: TrueOrFalse? = none }
+Filter is http.Query { null_is_none = false }
+
+fn list_applications(user: User, filter: Filter, paging: Paging) -> Page<Listed> {
+  rows = match filter.has_award {
+    // The committee gets 403, since a narrowed list would tell them who has an award.
+    some(has_award) => with_totals(user).where("(awarded > 0) = {has_award == "true"}")
+    none => if access.sees_finances(user) { with_totals(user) } else { without_totals(user) }
+  }
+
   db.page<Listed>(rows, "id", paging.page())
 }
 

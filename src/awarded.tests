@@ -1,4 +1,4 @@
-// The list of applications shows what each applicant has been awarded.
+// The list of applications shows what each applicant has been awarded, and can be narrowed by it.
 import keys
 import server/scenarios { Reply, TestClient }
 import ./helpers { Person, add_account, add_fund, admin, enroll, run_match, test_keys, with_server }
@@ -33,10 +33,23 @@ fn lines_of(page: Reply) -> List<Text> {
 
 fn listed(reader: TestClient) -> List<Text> { lines_of(reader.get("/applications")) }
 
+fn names_in(page: Reply) -> List<Text> {
+  List.filled_by(page.int_at("items.size"), i => page.text_at("items.{i}.name"))
+}
+
+// The names of those who have an award, and of those who don't.
+fn narrowed(reader: TestClient) -> (Text, Text) {
+  (
+    names_in(reader.get("/applications?has_award=true")).join(" "),
+    names_in(reader.get("/applications?has_award=false")).join(" "),
+  )
+}
+
 test "before matching, nobody has been awarded anything" {
   with_server(() => {
     _ = scored_round()
     expect listed(admin()) == ["ann 0.00 3000.00", "bo 0.00 3000.00", "cy 0.00 3000.00"]
+    expect narrowed(admin()) == ("", "ann bo cy")
   })
 }
 
@@ -44,6 +57,7 @@ test "an applicant's awards from all funds are added up" {
   with_server(() => {
     _ = matched_round()
     expect listed(admin()) == ["ann 3000.00 0.00", "bo 2500.50 499.50", "cy 0.00 3000.00"]
+    expect narrowed(admin()) == ("ann bo", "cy")
   })
 }
 
@@ -51,6 +65,8 @@ test "a student sees their own figures alone" {
   with_server(() => {
     bo = matched_round().bo.client
     expect listed(bo) == ["bo 2500.50 499.50"]
+    expect lines_of(bo.get("/applications?has_award=true")) == ["bo 2500.50 499.50"]
+    expect narrowed(bo) == ("bo", "")
   })
 }
 
@@ -64,9 +80,11 @@ test "declined and revoked awards don't count, and a later run's do" {
     }
 
     expect listed(admin()) == ["ann 2000.00 1000.00", "bo 0.00 3000.00", "cy 0.00 3000.00"]
+    expect narrowed(admin()) == ("ann", "bo cy")
 
     expect run_match().status() == 200
     expect listed(admin()) == ["ann 2000.00 1000.00", "bo 3000.00 0.00", "cy 500.50 2499.50"]
+    expect narrowed(admin()) == ("ann bo cy", "")
   })
 }
 
@@ -80,6 +98,7 @@ test "unmet need follows a correction, and a withdrawal changes neither figure" 
     for student in [bo, cy] { expect student.correct(`{"withdrawn":true}`).status() == 200 }
     expect listed(admin()) == corrected
     expect listed(bo.client) == ["bo 2500.50 99.50"]
+    expect narrowed(admin()) == ("ann bo", "cy")
   })
 }
 
@@ -90,6 +109,7 @@ test "an unscored applicant whose aid is above their cost has no award and no ne
     expect di.client.post("/applications", "\{}").body
       == "\{\"id\":4,\"student_id\":{di.id},\"statement\":\"\"}"
     expect listed(admin())[2..] == ["cy 0.00 3000.00", "di 0.00 0.00"]
+    expect narrowed(admin()) == ("ann bo", "cy di")
   })
 }
 
@@ -99,5 +119,43 @@ test "the committee's list has every application, and neither figure" {
     expect page.int_at("items.size") == 3
     expect page.json_at("items.1")
       == `{"id":2,"student_id":3,"name":"bo","major":"art","statement":""}`
+  })
+}
+
+test "the committee can't narrow the list" {
+  with_server(() => {
+    max = matched_round().max.client
+    for has_award in [true, false] {
+      expect max.get("/applications?has_award={has_award}").status() == 403
+    }
+  })
+}
+
+test "a has_award that's neither true nor false is refused" {
+  with_server(() => {
+    values = ["maybe", "", "1", "0", "on", "off", "yes", "null", "True", "true&has_award=false"]
+    expect values.filter(value => admin().get("/applications?has_award={value}").status() != 400)
+      == []
+  })
+}
+
+test "a narrowed list has 200 matching applications to a page" {
+  set_time_limit(5m)
+  with_server(() => {
+    max = add_account("max", "committee")
+    for n in 0..450 {
+      _ = max.score(enroll("{n}", major: if n % 2 == 1 { "nursing" } else { "art" }).apply(), 50)
+    }
+
+    _ = add_fund("225000", `{"majors":["nursing"]}`)
+    expect run_match().int_at("offers") == 225
+
+    for (has_award, start, figures) in [(true, 1, "1000.00 0.00"), (false, 0, "0.00 1000.00")] {
+      expected = List.filled_by(225, i => "{start + 2 * i} {figures}")
+      first = admin().get("/applications?has_award={has_award}")
+      last = admin().get("/applications?has_award={has_award}&after={first.text_at("next")}")
+      expect lines_of(first) == expected[..200]
+      expect lines_of(last) == expected[200..] and not last.contains(`"next"`)
+    }
   })
 }

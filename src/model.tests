@@ -350,6 +350,8 @@ data Books {
   funds: List<FundRow>,
   unspent_funds: List<FundRow>,
   applications: List<ApplicationRow>,
+  with_award: List<ApplicationRow>,
+  without_award: List<ApplicationRow>,
   scores: List<ScoreRow>,
   ranking: List<RankRow>,
   eligible_by_fund: List<List<EligibleRow>>,
@@ -365,6 +367,8 @@ fn shown_books() -> Books {
     funds: items("/funds"),
     unspent_funds: items("/unspent-funds"),
     applications: items("/applications"),
+    with_award: items("/applications?has_award=true"),
+    without_award: items("/applications?has_award=false"),
     scores: items("/scores"),
     ranking: items("/ranking"),
     eligible_by_fund: all_funds.map(
@@ -388,11 +392,14 @@ fn Campus.expected_books(self, model: Model) -> Books {
     }
   })
 
+  applications = @expected_applications(model)
   Books {
     awards: @expected_awards(model),
     funds,
     unspent_funds: funds.filter(fund => fund.balance > 0),
-    applications: @expected_applications(model),
+    applications,
+    with_award: applications.filter(application => application.awarded > 0),
+    without_award: applications.filter(application => application.awarded == 0),
     scores: @expected_scores(model),
     ranking: @expected_ranking(model),
     eligible_by_fund: all_funds.map(fund => @expected_eligible(model, fund)),

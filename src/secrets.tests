@@ -19,6 +19,8 @@ fn scored_round() -> Round {
   Round { ann, bo, cy, max, mia }
 }
 
+const narrowed_lists: List<Text> = ["/applications?has_award=true", "/applications?has_award=false"]
+
 fn then_match(reply: Reply) -> Reply {
   expect reply.status() == 200 and run_match().status() == 200
   reply
@@ -34,6 +36,8 @@ test "a member learns nothing of a student's finances, or of whether they won an
       () => then_match(round.ann.correct(`{"cost_of_attendance":4000,"other_aid":250}`)),
       () => then_match(round.ann.correct(`{"cost_of_attendance":700,"other_aid":900}`)),
     )
+
+    worlds.also_get(narrowed_lists)
 
     // Ann only has an award in the first world.
     for member in [round.max, round.mia] {
@@ -89,6 +93,8 @@ test "a student learns nothing of a classmate's finances, or of whether they won
       () => then_match(round.ann.correct(`{"other_aid":250}`)),
       () => then_match(round.ann.correct(`{"other_aid":1000}`)),
     )
+
+    worlds.also_get(narrowed_lists)
 
     // Ann only has an award in the first world.
     for verb in ["accept", "decline"] {
