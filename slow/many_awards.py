@@ -37,6 +37,12 @@ def scene():
     assert {(fund["balance"], fund["recipients"]) for fund in funds} == {(10_000, 125)}
     listed = timed("eligible students", lambda: call(ADMIN, "GET", "/funds/1/eligible-students"))
     assert {student["stage"] for student in listed["items"]} == {"at_max_award", "fund_full"}
+    won = timed("applicants with awards", lambda: call(ADMIN, "GET", "/applications?has_award=true"))
+    assert [(a["awarded"], a["unmet_need"]) for a in won["items"]] == [(10_000, 1000)] * 200
+
+    # Finding that there's nobody takes every applicant's sum.
+    others = timed("applicants without", lambda: call(ADMIN, "GET", "/applications?has_award=false"))
+    assert others == {"items": []}
     timed("correction", lambda: call(ADMIN, "PATCH", "/funds/1", {"max_award": 1999.99}, 409))
 
 

@@ -30,7 +30,7 @@ def every_row(path):
         rows += page["items"]
         if "next" not in page:
             return rows
-        page = call(ADMIN, "GET", f"{path}?after={page['next']}")
+        page = call(ADMIN, "GET", f"{path}{'&' if '?' in path else '?'}after={page['next']}")
 
 
 def random_fund():
@@ -80,6 +80,17 @@ def could_offer(fund, need, share):
     return has_place and amount > 0 and amount >= fund.get("min_award", 0)
 
 
+def check_applications(students, held):
+    listed = every_row("/applications")
+    assert sorted(application["student_id"] for application in listed) == sorted(students)
+    for application in listed:
+        id = application["student_id"]
+        figures = (application["awarded"], application["unmet_need"])
+        assert figures == (held[id], students[id]["need_cap"] - held[id]), application
+    assert every_row("/applications?has_award=true") == [a for a in listed if a["awarded"] > 0]
+    assert every_row("/applications?has_award=false") == [a for a in listed if a["awarded"] == 0]
+
+
 def check_books():
     funds = {fund["id"]: fund for fund in every_row("/funds")}
     students = {student["id"]: student for student in every_row("/students")}
@@ -95,6 +106,7 @@ def check_books():
             held[award["student_id"]] += award["amount"]
             shares[award["fund_id"]][award["student_id"]] += award["amount"]
 
+    check_applications(students, held)
     for id, fund in funds.items():
         assert 0 <= fund["balance"] == fund["donated"] - spent[id], fund
         assert len(shares[id]) == fund["recipients"] <= fund.get("max_recipients", STUDENTS), fund

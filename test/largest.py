@@ -57,6 +57,10 @@ def match_large_university():
     outcome = timed("matching", lambda: call(ADMIN, "POST", "/matching"))
     assert outcome["total"] == 200 * MOST_MONEY + 250_000_000, outcome
 
+    # These are the first 200 applications, with the longest statements and the largest awards.
+    won = timed("applicants with awards", lambda: call(ADMIN, "GET", "/applications?has_award=true"))
+    assert [(a["awarded"], a["unmet_need"]) for a in won["items"]] == [(MOST_MONEY, 0)] * 200
+
 
 def scene():
     send_largest_requests()
