@@ -43,7 +43,7 @@ and counties are then rewritten, which takes seconds for 50,000 students.
 | `POST /funds`, `PATCH /funds/:id` | Officers | `name`, `donated`, and `restrictions`, which may have `majors`, `counties` and `min_gpa`. A PATCH keeps any that it leaves out, so lift one with `[]` or a `null` minimum. For a new gift, raise `donated`. It may also have the limits below |
 | `GET /funds`, `GET /funds/:id` | Officers | Shows the `balance` and the number of `recipients` too |
 | `POST /applications` | Students | An optional `statement` |
-| `GET /applications` | Officers, the committee, or a student for their own | |
+| `GET /applications` | Officers, the committee, or a student for their own | Shows the sum that each student has been `awarded`, in offered and accepted awards, and their `unmet_need`. Can be narrowed by `?has_award=true` or `false`. The committee sees neither amount, and gets 403 for a narrowed list |
 | `PUT /students/:id/conflict` | The committee | Declares a conflict of interest |
 | `PUT /applications/:id/score` | The committee | `points`, from 0 to 100 |
 | `GET /conflicts`, `GET /scores` | Officers, or a member for their own | A score says whether it `counts` |
@@ -57,8 +57,9 @@ and counties are then rewritten, which takes seconds for 50,000 students.
 | `GET /healthz` | Anyone | |
 
 Amounts are JSON numbers, in dollars with up to two places. A list has up to 200 `items`, and a `next`
-to pass as `?after=` if there are more. An error has an `error` and sometimes a `code`. A write that's
-sent again with the same `Idempotency-Key` header isn't done twice, except that it issues a new token.
+to pass as `?after=` if there are more, beside whatever narrowed it. An error has an `error` and
+sometimes a `code`. A write that's sent again with the same `Idempotency-Key` header isn't done twice,
+except that it issues a new token.
 
 A fund may have three limits, beside `donated`. It shows those that it has, and `null` lifts one.
 
@@ -114,9 +115,11 @@ or fund is read twice:
 
 **Only tested:**
 - The SQL that works out balances, shares, recipients, needs, declines and places, including that a
-  conflicted score and a withdrawn student drop out, the two reports and their stages, and the totals
-  in a run's reply. They're compared with a plain model after each of a series of generated actions
+  conflicted score and a withdrawn student drop out, the two reports and their stages, each
+  application's `awarded` and `unmet_need`, the two lists by `has_award`, and the totals in a run's
+  reply. They're compared with a plain model after each of a series of generated actions
   (src/model.tests).
+- How a list by `has_award` is paged, and which values that takes (src/awarded.tests).
 - That no offer shrinks to make room for another fund's minimum, and which values a limit takes
   (src/limits.tests).
 - That a run starts again if a conflict is declared, or a student that it would make an offer to is
