@@ -87,14 +87,18 @@ or fund is read twice:
 - The awards take no more from a fund than its balance, and give nobody more than their unmet need.
 - No award is below its fund's `min_award`, takes a share above `max_award`, or takes the number of
   recipients above `max_recipients`. A fund makes an applicant one award at most.
-- If an applicant is left short, no fund that they could have had can offer them more within its
-  limits, even if it had given nothing to anyone with a lower place. So one with no limits is used up,
-  and none of it goes to a lower place.
-- Nobody gets an award from a fund while another that they could have had could offer them more, if
-  that other has more kinds of restriction, or as many and is older. That leaves out an award that's
-  below the other's `min_award`.
+- Nobody is left short while a fund that they could have had can still make them an offer within its
+  limits, or could if it had given nothing to those ranked below them. So if that fund has no limits,
+  it's used up, and none of it goes to anyone ranked lower.
+- Funds with more kinds of restriction are spent first, and then the oldest. Nobody gets an award from
+  a later fund while an earlier one can still make them an offer, unless that award is below the
+  earlier one's `min_award`.
 - A run that succeeds saves exactly those awards, once. Each one's id follows on from the last id
   that was read for its student, whoever else gets an award (src/award_ids.stet).
+
+An offer should also be as large as the fund can make it. For a fund with a `min_award`, it's only
+proved to fall short of that by less than the minimum. So with a minimum of $500, that a student who
+needs $900 is offered all $900, and not $500, is only tested.
 
 **Proved of accepting, declining and revoking** (src/awards.stet), for the award that was read:
 - Only its status is changed, and only from offered, or from accepted to revoked. Once the award has
