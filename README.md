@@ -96,9 +96,8 @@ or fund is read twice:
 - A run that succeeds saves exactly those awards, once. Each one's id follows on from the last id
   that was read for its student, whoever else gets an award (src/award_ids.stet).
 
-An offer should also be as large as the fund can make it. For a fund with a `min_award`, it's only
-proved to fall short of that by less than the minimum. So with a minimum of $500, that a student who
-needs $900 is offered all $900, and not $500, is only tested.
+Each offer is also as large as its fund can make it, but for a fund with a `min_award` that's only
+tested. With a minimum of $500, the proofs would allow $500 for a student who should get $900.
 
 **Proved of accepting, declining and revoking** (src/awards.stet), for the award that was read:
 - Only its status is changed, and only from offered, or from accepted to revoked. Once the award has
