@@ -123,3 +123,14 @@ pub fn eligible_for(fund_id: Int) -> List<Text> {
     "{name} {listed.json_at("items.{i}.unmet_need")} {listed.text_at("items.{i}.stage")}"
   })
 }
+
+pub data SmallRound { max: Person, ann: Person, bo: Person, cy: Person, fund: Int }
+
+// Max has scored Ann, Bo and Cy in that order, and Di hasn't applied. The fund covers two of them.
+pub fn small_round() -> SmallRound {
+  max = add_account("max", "committee")
+  [ann, bo, cy, _] = ["ann", "bo", "cy", "di"].map(name => enroll(name, cost: "3000"))
+    else panic("there are four")
+  _ = [max.score(ann.apply(), 90), max.score(bo.apply(), 80), max.score(cy.apply(), 70)]
+  SmallRound { max, ann, bo, cy, fund: add_fund("6000") }
+}
