@@ -1,7 +1,11 @@
 // A request is carried out whole, or refused.
+import json
 import keys
-import server/scenarios { anonymous }
-import ./helpers { SmallRound, admin, awards, run_match, small_round, test_keys, with_server }
+import server/scenarios { Reply, TestClient, anonymous }
+import server/test_db
+import ./helpers {
+  SmallRound, admin, awards, enroll, run_match, small_round, test_keys, with_server,
+}
 
 with scenarios, Keys, keys.KeyChecks = test_keys()
 
@@ -55,4 +59,123 @@ test "a list refuses a filter that it doesn't have, or an empty one" {
     expect first.text_at("items.0.name") == "ann" and first.text_at("next") != ""
     expect anonymous().get("/healthz?x=1").status() == 200
   })
+}
+
+// ## Every route
+
+data Request { client: TestClient, method: Text, path: Text, body: Text = "" }
+
+fn Request.send(self) -> Reply { @client.call(@method, @path, @body) }
+
+// A request to each route but the health check. Sent in this order, they all succeed.
+fn good_requests() -> List<Request> {
+  SmallRound { max, ann, bo, cy, fund } = small_round()
+  (ed, _) = (enroll("ed"), run_match())
+  student = `{"name":"fay","major":"art","county":"kern","cost_of_attendance":1,"other_aid":0}`
+  reads = [
+    "/accounts",
+    "/funds",
+    "/funds/{fund}",
+    "/funds/{fund}/eligible-students",
+    "/unspent-funds",
+    "/students",
+    "/students/{ann.id}",
+    "/applications",
+    "/scores",
+    "/conflicts",
+    "/ranking",
+    "/awards",
+  ]
+
+  writes: List<(TestClient, Text, Text, Text)> = [
+    (admin(), "POST", "/accounts", `{"name":"mia","role":"committee"}`),
+    (admin(), "POST", "/accounts/{cy.id}/token", ""),
+    (admin(), "POST", "/funds", `{"name":"new","donated":1,"restrictions":{}}`),
+    (admin(), "PATCH", "/funds/{fund}", `{"name":"renamed"}`),
+    (admin(), "POST", "/students", student),
+    (admin(), "PATCH", "/students/{cy.id}", `{"name":"renamed"}`),
+    (ed.client, "POST", "/applications", `{"statement":"Please."}`),
+    (max.client, "PUT", "/applications/1/score", `{"points":1}`),
+    (max.client, "PUT", "/students/{ann.id}/conflict", ""),
+    (ann.client, "POST", "/awards/{ann.award(1)}/accept", ""),
+    (bo.client, "POST", "/awards/{bo.award(1)}/decline", ""),
+    (admin(), "POST", "/awards/{ann.award(1)}/revoke", ""),
+    (admin(), "POST", "/matching", ""),
+  ]
+
+  reads.map(path => Request { client: admin(), method: "GET", path })
+    + writes.map(((client, method, path, body)) => Request { client, method, path, body })
+}
+
+fn saved_rows() -> List<List<Text?>> {
+  test_db.rows("""
+    select account::text from account union select fund::text from fund
+    union select student::text from student union select application::text from application
+    union select score::text from score union select conflict::text from conflict
+    union select award::text from award order by 1
+    """)
+}
+
+// Spoils each good request. It then has to get 400 and change nothing, or 401 from a stranger.
+fn expect_all_refused(spoil: fn(Request) -> Request, naming: Str? = none) {
+  with_server(() => {
+    requests = good_requests()
+    before = saved_rows()
+    for request in requests.map(good => spoil(good)) {
+      refused = request.send()
+      expect refused.status() == 400
+      if naming is some(name) { expect refused.text_at("field") == name }
+      expect Request { ..copy request, client: anonymous() }.send().status() == 401
+    }
+
+    expect saved_rows() == before
+  })
+}
+
+test "each route takes its good request, with an empty object in place of no body" {
+  no_body = each("", "\{}", " \{ }\n")
+  with_server(() => {
+    for request in good_requests() {
+      body = if request.body.is_empty() { no_body } else { request.body }
+      expect Request { ..copy request, body }.send().status() is 200 | 201
+    }
+  })
+}
+
+// No route can use this value, so one that doesn't refuse it has ignored it.
+const nonsense = "%21"
+
+test "no route ignores a name in its query that another route takes" {
+  name = each("after", "limit", "has_award", "student_id", "fund_id")
+  expect_all_refused(good => Request { ..copy good, path: "{good.path}?{name}={nonsense}" })
+}
+
+type Name = Text where it.size <= 20
+
+test "no route ignores any name in its query, and its refusal says which" (name: Name) {
+  set_time_limit(2m)
+  unknown = "x{name}"
+  expect_all_refused(
+    good => Request { ..copy good, path: "{good.path}?{unknown.percent_encode()}=1" },
+    naming: unknown,
+  )
+}
+
+test "no route ignores a query that isn't a name and a value" {
+  query = each("dry_run", "dry_run=", "=1", "&&x", "%zz", "%ff=1", "limit=1;x=1", "LIMIT=1")
+  expect_all_refused(good => Request { ..copy good, path: "{good.path}?{query}" })
+}
+
+test "no route ignores a field of its body" (name: Name, value: Int?) {
+  set_time_limit(2m)
+  field = "{json.quote("x{name}")}:{json.encode(value)}"
+  expect_all_refused(good => {
+    rest = if good.body.strip_prefix("\{") is some(fields) { ",{fields}" } else { "}" }
+    Request { ..copy good, body: "\{{field}{rest}" }
+  })
+}
+
+test "no route ignores a body that isn't one JSON object" {
+  body = each("[]", "null", "0", `""`, " ", "\{", "\{}\{}", "amount=500")
+  expect_all_refused(good => Request { ..copy good, body })
 }
