@@ -1,9 +1,7 @@
 # Notes
 
 ## Open questions
-- Should the committee see `awarded` and `unmet_need`? They were asked for on each application in
-  `GET /applications`, which members read too. But they add up to a student's cap, so rule 7 keeps
-  them from members. For now a member's list has neither, and `?has_award=true` or `false` gets 403.
+None.
 
 ## Rules that must always hold
 1. A donor's money only goes to students who meet the donor's restrictions.
@@ -28,6 +26,8 @@
     at that moment, after any run, answer, revocation or correction.
 13. While nothing changes, each application is in exactly one of an officer's two lists by
     `has_award`, once.
+14. No write is carried out with part of its body or its query ignored, and no list is returned with
+    a filter ignored. A refused request changes nothing.
 
 ## Other rules
 - A database holds one round, with one application for each student.
@@ -37,6 +37,9 @@
   someone out.
 - Once a token is replaced, a write that came with it gets 401. One that the database had already
   begun may still finish, as if it had come just before.
+- A request with a body or a query name that its route doesn't take gets 400 whatever the caller's
+  role, and whether or not its row exists. That includes a GET with a body, which could be meant as a
+  filter. Someone who isn't signed in gets 401.
 - The admin's token is only ever the `ADMIN_TOKEN` setting.
 - There's no rate limit. Each write with a new `Idempotency-Key` keeps about 500 bytes for a day.
 - A correction that would put an award outside the rules is refused. An officer revokes the award

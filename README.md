@@ -61,6 +61,11 @@ to pass as `?after=` if there are more, beside whatever narrowed it. An error ha
 sometimes a `code`. A write that's sent again with the same `Idempotency-Key` header isn't done twice,
 except that it issues a new token.
 
+Nothing in a request is ignored, except by the health check. An unknown field, or a name in the query
+that the route doesn't take, gets a 400 that names it. Accepting, declining, revoking, matching,
+declaring a conflict, issuing a token and every GET take no body, or `{}`. An empty `student_id` or
+`fund_id` gets 400, and an empty `after` gives the first page.
+
 A fund may have three limits, beside `donated`. It shows those that it has, and `null` lifts one.
 
 | Limit | What it is | It takes |
@@ -130,6 +135,7 @@ tested. With a minimum of $500, the proofs would allow $500 for a student who sh
 - That matching, the database and the report of eligible students agree on who meets a restriction
   (src/eligibility.tests), and that case, apostrophes and spacing don't matter in a label, even one
   that an earlier release saved (src/spelling.tests).
+- That each route refuses a body, a field or a query name that it doesn't take (src/requests.tests).
 - Who may see and do what, which status each route asks for, and that a write is refused once its
   token has been replaced.
 - That no reply tells a member of a student's finances or another member's scores and conflicts, or

@@ -31,7 +31,9 @@ data Listed is Json, Row {
   status: Status,
 }
 
-data Filter is http.Query { student_id: Int? = none, fund_id: Int? = none }
+// An empty value is refused, since the whole list could be taken for a narrowed one.
+data Filter { student_id: Int? = none, fund_id: Int? = none }
+Filter is http.Query { null_is_none = false }
 
 fn list_awards(user: User, filter: Filter, paging: Paging) -> Page<Listed> {
   var rows: sql.Rows<Listed> = """

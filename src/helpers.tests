@@ -129,8 +129,8 @@ pub data SmallRound { max: Person, ann: Person, bo: Person, cy: Person, fund: In
 // Max has scored Ann, Bo and Cy in that order, and Di hasn't applied. The fund covers two of them.
 pub fn small_round() -> SmallRound {
   max = add_account("max", "committee")
-  [ann, bo, cy, _] = ["ann", "bo", "cy", "di"].map(name => enroll(name, cost: "3000"))
-    else panic("there are four")
+  [ann, bo, cy, _] =
+    ["ann", "bo", "cy", "di"].map(name => enroll(name, cost: "3000")) else panic("there are four")
   _ = [max.score(ann.apply(), 90), max.score(bo.apply(), 80), max.score(cy.apply(), 70)]
   SmallRound { max, ann, bo, cy, fund: add_fund("6000") }
 }

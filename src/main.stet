@@ -17,6 +17,7 @@ import ./database
 import ./funds
 import ./matching
 import ./reports
+import ./requests
 import ./scores
 import ./students
 
@@ -43,9 +44,8 @@ pub fn main() {
     fail config.invalid("ADMIN_TOKEN", "it's under 16 bytes, so it could be guessed")
   }
 
-  // The largest body is a fund with 400 labels, all of whose characters are escaped. A full page of
-  // such funds takes about as much CPU time as the default limit allows.
-  http_config = http.Config { max_body: 512 << 10, cpu: 2s }
+  // A full page of the largest funds takes about as much CPU time as the default limit allows.
+  http_config = http.Config { max_body: requests.max_body, cpu: 2s }
 
   // Check the settings first, since a migration can't be undone.
   http_config.validate(host)
@@ -70,6 +70,7 @@ pub fn main() {
         request => access.sign_in(request, admin_token),
         http.json_errors,
         add_routes,
+        order: requests.Strict {},
       )
     }
   })

@@ -142,6 +142,22 @@ test "each route takes its good request, with an empty object in place of no bod
   })
 }
 
+test "each list can be paged" {
+  with_server(() => {
+    for request in good_requests().filter(request => request.method == "GET") {
+      is_list = request.send().contains(`"items"`)
+      expect (admin().get("{request.path}?limit=1&after=").status() == 200) == is_list
+    }
+  })
+}
+
+test "a HEAD takes the names that its GET does" {
+  with_server(() => {
+    expect admin().call("HEAD", "/awards?fund_id=1&limit=1", "").status() == 200
+    expect admin().call("HEAD", "/awards?x=1", "").status() == 400
+  })
+}
+
 // No route can use this value, so one that doesn't refuse it has ignored it.
 const nonsense = "%21"
 
