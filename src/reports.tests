@@ -1,7 +1,8 @@
 import keys
 import server/scenarios
 import ./helpers {
-  add_account, add_fund, admin, eligible_for, enroll, run_match, test_keys, with_server,
+  SmallRound, add_account, add_fund, admin, eligible_for, enroll, run_match, small_round, test_keys,
+  with_server,
 }
 
 with scenarios, Keys, keys.KeyChecks = test_keys()
@@ -77,5 +78,20 @@ test "a student is ready again for a fund whose award was revoked, but not one t
     _ = max.declare_conflict(ann)
     expect eligible_for(revoked) == ["ann 1000.00 not_scored"]
     expect eligible_for(declined) == ["ann 1000.00 declined"]
+  })
+}
+
+test "nobody is ready for an empty fund, until money comes back to it" {
+  with_server(() => {
+    SmallRound { bo, fund, .. } = small_round()
+    _ = run_match()
+    expect eligible_for(fund) == ["cy 3000.00 fund_empty", "di 3000.00 not_applied"]
+
+    _ = admin().patch("/funds/{fund}", `{"min_award":500}`)
+    expect eligible_for(fund) == ["cy 3000.00 below_min_award", "di 3000.00 not_applied"]
+
+    _ = [admin().patch("/funds/{fund}", `{"min_award":null}`), bo.answer(bo.award(1), "decline")]
+    expect eligible_for(fund)
+      == ["bo 3000.00 declined", "cy 3000.00 ready", "di 3000.00 not_applied"]
   })
 }
