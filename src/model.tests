@@ -463,6 +463,15 @@ fn Campus.play(self, edit model: Model, actions: [Action]) {
   }
 }
 
+fn Campus.set_limits(self, edit model: Model, fund: Fund, limits: (Limit?, Limit?, Places?)) {
+  (most, least, places) = limits
+  @play(edit model, [
+    :set_max_award(fund, most),
+    :set_min_award(fund, least),
+    :set_max_recipients(fund, places),
+  ])
+}
+
 fn record(name: Str, major: Major, county: County, gpa: Gpa?, aid: Usd) -> Record {
   Record { name, profile: Profile { major, county, gpa }, cost: 5.25, aid }
 }
@@ -521,17 +530,48 @@ test "the server agrees with a plain model when the funds start with limits" (
   set_time_limit(5m)
   with_server(() => {
     var (campus, model) = open_campus()
-    for fund in all_funds {
-      (most, least, places) = limits[fund]
-      campus.play(edit model, [
-        :set_max_award(fund, most),
-        :set_min_award(fund, least),
-        :set_max_recipients(fund, places),
-      ])
-    }
-
+    for fund in all_funds { campus.set_limits(edit model, fund, limits[fund]) }
     campus.play(edit model, [:run, :apply(4), :score(0, 3, 4), :score(0, 4, 3)])
     campus.play(edit model, actions + [:run])
+  })
+}
+
+// Whether a run offers a withdrawn student anything once they're back. It's then undone.
+fn is_offered_alone(student_id: Int) -> Bool {
+  _ = admin().patch("/students/{student_id}", `{"withdrawn":false}`)
+  offers = run_match().int_at("offers")
+  for award in items<AwardRow>("/awards?student_id={student_id}").last_items(offers) {
+    _ = admin().post("/awards/{award.id}/revoke", "")
+  }
+
+  _ = admin().patch("/students/{student_id}", `{"withdrawn":true}`)
+  offers > 0
+}
+
+// This asks matching itself, since the model's stages could share a mistake with the report.
+test "a student is ready just if a run with no other student or money makes them an offer" (
+  limits: [(Limit?, Limit?, Places?); 4],
+  actions: Actions,
+) {
+  set_time_limit(5m)
+  limited_funds = each(0, 4)
+  with_server(() => {
+    var (campus, model) = open_campus()
+    for fund in 0..limited_funds { campus.set_limits(edit model, fund, limits[fund]) }
+    campus.play(edit model, [:run, :score(0, 3, 4)])
+    campus.play(edit model, actions)
+
+    Books { funds, eligible_by_fund, .. } = shown_books()
+    for student in campus.students { _ = student.correct(`{"withdrawn":true}`) }
+    for fund in all_funds {
+      for at, row in funds {
+        _ = correct_fund(at, "donated", "{row.donated - if at == fund { 0 } else { row.balance }}")
+      }
+
+      for row in eligible_by_fund[fund] {
+        expect (row.stage == "ready") == is_offered_alone(row.student_id)
+      }
+    }
   })
 }
 
