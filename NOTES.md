@@ -28,6 +28,7 @@ None.
     `has_award`, once.
 14. No write is carried out with part of its body or its query ignored, and no list is returned with
     a filter ignored. A refused request changes nothing.
+15. An eligible student is `ready` only if that fund could make them an offer now.
 
 ## Other rules
 - A database holds one round, with one application for each student.
@@ -82,7 +83,8 @@ None.
 - Matching never shrinks one offer to make room for another fund's minimum.
 - An eligible student who would be `ready` has the first of these stages that applies: `at_max_award`
   if their share has reached it, `fund_full` if they aren't a recipient and the fund has
-  `max_recipients`, and `below_min_award` if the least of those three amounts is now below it.
+  `max_recipients`, `below_min_award` if the least of those three amounts is now below it, and
+  `fund_empty` if the balance is zero.
 - Matching doesn't rearrange awards to place more money. If Ann qualifies for two funds and Bo for
   one, she may get his, leaving him with nothing while her other fund is unspent.
 - An offer holds its money, and counts toward the cap, until it's declined or revoked. It never

@@ -53,7 +53,7 @@ and counties are then rewritten, which takes seconds for 50,000 students.
 | `POST /awards/:id/accept`, `/decline` | The award's student | |
 | `POST /awards/:id/revoke` | Officers | Returns an offered or accepted award to its fund |
 | `GET /unspent-funds` | Officers | The funds that have money left |
-| `GET /funds/:id/eligible-students` | Officers | Those who qualify, have `unmet_need` and aren't withdrawn. Each one's `stage` is `ready`, `not_applied`, `not_scored` or `declined`, or if only a limit is in the way, `at_max_award`, `fund_full` or `below_min_award` |
+| `GET /funds/:id/eligible-students` | Officers | Those who qualify, have `unmet_need` and aren't withdrawn. Each one's `stage` is `ready`, `not_applied`, `not_scored` or `declined`, or if only the fund is in the way, `at_max_award`, `fund_full`, `below_min_award` or `fund_empty` |
 | `GET /healthz` | Anyone | |
 
 Amounts are JSON numbers, in dollars with up to two places. A list has up to 200 `items`, and a `next`
@@ -126,7 +126,8 @@ tested. With a minimum of $500, the proofs would allow $500 for a student who sh
   conflicted score and a withdrawn student drop out, the two reports and their stages, each
   application's `awarded` and `unmet_need`, the two lists by `has_award`, and the totals in a run's
   reply. They're compared with a plain model after each of a series of generated actions
-  (src/model.tests).
+  (src/model.tests). There a student also has to be `ready` just if a run would make them an offer,
+  were they and that fund alone.
 - How a list by `has_award` is paged, and which values that takes (src/awarded.tests).
 - That no offer shrinks to make room for another fund's minimum, and which values a limit takes
   (src/limits.tests).

@@ -199,9 +199,9 @@ test "only a stage that would be ready gives way to a limit, and then to the fir
     _ = correct_fund(fund, `"max_recipients":2`)
     expect stages(fund) == "ann below_min_award, bo below_min_award, {waiting}"
 
-    // With no minimum, no limit is in the way, though the fund is empty.
+    // With no minimum, no limit is in the way, but the fund is empty.
     _ = correct_fund(fund, `"min_award":null`)
-    expect stages(fund) == "ann ready, bo ready, {waiting}"
+    expect stages(fund) == "ann fund_empty, bo fund_empty, {waiting}"
   })
 }
 

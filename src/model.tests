@@ -181,7 +181,8 @@ fn Model.stage(self, student: Int, fund: Int) -> Text {
   }
 
   if @is_full_for(student, fund) { return "fund_full" }
-  if @is_too_small(@most_for(student, fund), fund) { "below_min_award" } else { "ready" }
+  if @is_too_small(@most_for(student, fund), fund) { return "below_min_award" }
+  if @left_in(fund) == 0 { "fund_empty" } else { "ready" }
 }
 
 fn Model.run(edit self) -> Text {

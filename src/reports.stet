@@ -27,6 +27,7 @@ type Stage =
   | at_max_award
   | fund_full
   | below_min_award
+  | fund_empty
 
 Stage is Json
 Stage is Row
@@ -64,8 +65,8 @@ fn list_eligible_students(
   tx.page<Eligible>(rows, "student_id", paging.page())
 }
 
-// The first of the fund's limits that's in the way of a student with this `need` and `held.share`.
-// A limit that it doesn't have is null, so no comparison with it holds, and `least` leaves it out.
+// The first thing that keeps the fund from a student with this `need` and `held.share`. A limit
+// that it doesn't have is null, so no comparison with it holds, and `least` leaves it out.
 fn stage_once_scored(fund: ledger.Fund) -> sql.Fragment<Stage> {
   is_full = fund.max_recipients is some(most) and fund.recipients >= most
   """
@@ -74,6 +75,7 @@ fn stage_once_scored(fund: ledger.Fund) -> sql.Fragment<Stage> {
       when held.share = 0 and {is_full} then 'fund_full'
       when least(need.unmet_need, {fund.balance}::numeric, {fund.max_award}::numeric - held.share)
         < {fund.min_award}::numeric then 'below_min_award'
+      when {fund.balance == 0} then 'fund_empty'
       else 'ready'
     end
     """
