@@ -9,7 +9,7 @@ import concurrent.futures
 import os
 import random
 
-from service import ADMIN, add_account, call, timed, token_of, with_two_copies
+from service import ADMIN, add_account, call, every_row, timed, token_of, with_two_copies
 
 STUDENTS = int(os.environ.get("STUDENTS", 1000))
 FUNDS = int(os.environ.get("FUNDS", 100))
@@ -22,15 +22,6 @@ chance = random.Random(1)
 def in_parallel(work, items):
     with concurrent.futures.ThreadPoolExecutor(8) as pool:
         return list(pool.map(work, items))
-
-
-def every_row(path):
-    rows, page = [], call(ADMIN, "GET", path)
-    while True:
-        rows += page["items"]
-        if "next" not in page:
-            return rows
-        page = call(ADMIN, "GET", f"{path}{'&' if '?' in path else '?'}after={page['next']}")
 
 
 def random_fund():

@@ -3,6 +3,7 @@ import concurrent.futures
 import decimal
 import http.client
 import json
+import math
 import os
 import secrets
 import subprocess
@@ -18,7 +19,7 @@ local = threading.local()
 def call(token, method, path, body=None, status=200, copy=0):
     connections = local.__dict__.setdefault("connections", {})
     if copy not in connections:
-        connections[copy] = http.client.HTTPConnection("127.0.0.1", PORTS[copy], timeout=300)
+        connections[copy] = http.client.HTTPConnection("127.0.0.1", PORTS[copy], timeout=400)
     headers = {"authorization": f"Bearer {token}", "content-type": "application/json"}
     connections[copy].request(method, path, None if body is None else json.dumps(body), headers)
     reply = connections[copy].getresponse()
@@ -27,14 +28,38 @@ def call(token, method, path, body=None, status=200, copy=0):
     return json.loads(text, parse_float=decimal.Decimal)
 
 
+def every_row(path):
+    rows, page = [], call(ADMIN, "GET", path)
+    while True:
+        rows += page["items"]
+        if "next" not in page:
+            return rows
+        page = call(ADMIN, "GET", f"{path}{'&' if '?' in path else '?'}after={page['next']}")
+
+
 def execute(statements):
     subprocess.run(["psql", "-q", os.environ["DATABASE_URL"], "-c", statements], check=True)
 
 
-def timed(label, work):
+def add_applicants(count, cap, major="'art'", county="'kern'"):
+    """Adds scored applicants by SQL, since the API would take minutes. Labels may use their `id`."""
+    execute(f"""
+        with accounts as (insert into account (name, role)
+            select 'many', 'student' from generate_series(1, {count}) returning id),
+          students as (insert into student
+            select id, 'many', {major}, {county}, 3, {cap}, 0 from accounts returning id),
+          applications as (insert into application (student_id, statement)
+            select id, '' from students returning student_id)
+        insert into score select student_id, 1, student_id % 101 from applications
+        """)
+
+
+def timed(label, work, within=math.inf):
     began = time.monotonic()
     result = work()
-    print(f"{label}: {time.monotonic() - began:.2f} s", flush=True)
+    seconds = time.monotonic() - began
+    print(f"{label}: {seconds:.2f} s", flush=True)
+    assert seconds <= within, f"{label} took over {within} s"
     return result
 
 
