@@ -20,7 +20,7 @@ pub fn test_keys() -> FakeKeys {
 pub fn with_server(scene: fn()) { test_db.run(main.main, database.Migrations.steps, scene) }
 
 pub fn with_token(name: Str, token: Str) -> TestClient {
-  as_user(name).with_header("authorization", "Bearer {token}")
+  as_user(name).with_header("authorization", "Bearer {token}").with_timeout(10m)
 }
 
 pub fn admin() -> TestClient { with_token("admin", admin_token) }
@@ -101,6 +101,19 @@ pub fn after_lag<T>(lag: Lag, call: fn() -> T) -> T {
 pub fn race(first: concurrent fn() -> Reply, second: concurrent fn() -> Reply) -> (Reply, Reply) {
   lag = each(0, 10, 20, 30, 40, 50, 80)
   simulate(only: [], () => tasks.all(() => first(), () => after_lag(lag, second)))
+}
+
+// Makes a run take this long, as a large one does. It's kept from a lock that it needs once it has
+// decided on its awards.
+pub fn hold_up_runs(seconds: Int) {
+  with db.Pool = db.new_pool(), Db = test_db.of_scene() {
+    db.transaction_no_retry(tx => {
+      for _ in 0..seconds {
+        _ = tx.one<Int>("select id from recusals for update")
+        wait(1s)
+      }
+    })
+  }
 }
 
 pub fn balance(fund_id: Int) -> Text { admin().get("/funds/{fund_id}").json_at("balance") }

@@ -3,9 +3,10 @@
 import json { Json }
 import keys
 import tasks
-import server/scenarios { Reply }
+import server/scenarios { Reply, wait }
 import ./helpers {
-  Lag, Person, add_account, add_fund, admin, after_lag, enroll, run_match, test_keys, with_server,
+  Lag, Person, add_account, add_fund, admin, after_lag, enroll, hold_up_runs, run_match, test_keys,
+  with_server,
 }
 
 with scenarios, Keys, keys.KeyChecks = test_keys()
@@ -630,5 +631,37 @@ test "a conflict that's on record before a run's awards are, comes before that r
     expect campus.is_explained_by(model, racing, [declared, matched], books)
       or (shown == books.awards
         and campus.is_explained_by(model, racing.reversed(), [matched, declared], books))
+  })
+}
+
+type Picks = List<Pick> where 1 <= it.size <= 20
+
+// If an answer got in first, the run would start again, and so could be kept from ever finishing.
+test "answers wait for a run that's under way, however long it takes, and none is lost" (
+  picks: Picks,
+) {
+  set_time_limit(5m)
+  seconds = each(3, 280)
+  with_server(() => {
+    var (campus, model) = open_campus()
+    campus.play(edit model, [:run, :apply(4), :score(0, 3, 4), :score(0, 4, 3)])
+
+    // Each award has one answer, however often it's sent, so their order doesn't matter.
+    answers: List<Action> = picks.map(pick => {
+      at = pick % model.awards.size
+      kinds: List<Action> = [:decline(at), :accept(at), :revoke(at)]
+      kinds[(at + picks[0]) % 3]
+    })
+
+    (_, matched, answered) = tasks.all(
+      () => hold_up_runs(seconds),
+      () => after_lag(100, () => campus.send(model, :run)),
+      () => {
+        wait(1s)
+        tasks.map(answers, answer => campus.send(model, answer))
+      },
+    )
+
+    expect campus.is_explained_by(model, [:run] + answers, [matched] + answered, shown_books())
   })
 }
