@@ -29,6 +29,8 @@ None.
 14. No write is carried out with part of its body or its query ignored, and no list is returned with
     a filter ignored. A refused request changes nothing.
 15. An eligible student is `ready` only if that fund could make them an offer now.
+16. Students' answers can't keep a run from finishing, and a run loses none of them. Every rule on
+    balances, caps, limits, conflicts and withdrawals still holds while they overlap.
 
 ## Other rules
 - A database holds one round, with one application for each student.
@@ -70,10 +72,13 @@ None.
 - A member's new score replaces their last.
 - A conflict can be declared before the student applies, and can't be taken back. It undoes no
   award, and an offer that was made before it can still be accepted.
+- Accepting, declining and revoking wait for any run that's under way or was sent before them, for up
+  to 30 minutes in all. So money that's declined during a run is left for the next one. A run waits
+  for earlier runs and answers, and that counts toward its 5 minutes.
 - A run goes by the scores and applications as they were when it began, but starts again if a
   conflict stops a score from counting before the awards are saved, or if someone that it would make
-  an offer to is withdrawn. If other writes keep making it start again, they wait while it runs
-  alone, for up to about 15 s each.
+  an offer to is withdrawn. If corrections or conflicts keep making it start again, they wait while
+  it runs alone, for up to about 15 s each.
 - Matching spends the funds with the most kinds of restriction first, and then the oldest. Limits
   don't count as kinds of restriction.
 - A fund offers the least of an applicant's unmet need, its balance, and `max_award` less their share,

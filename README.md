@@ -11,8 +11,9 @@ Postgres 14 or later has to be installed. This starts the service on a developme
     stet run
 
 For production, `stet release` builds it into out/. Set `DATABASE_URL` and `ADMIN_TOKEN`, and if you
-need them, `HOST`, `PORT` and `HOSTS` (the names that it answers to). It migrates the database as it
-starts, and several copies can share one. When upgrading from a release that has no limits on funds,
+need them, `HOST`, `PORT`, `HOSTS` (the names that it answers to) and `SQL_POOL` (its connections to
+the database, which are 16 by default and at least 4). It migrates the database as it starts, and
+several copies can share one. When upgrading from a release that has no limits on funds,
 stop the old copies first. They'd ignore `min_award`, the database refuses their writes if those break
 the newer rules, and they won't start again. If that release has no `withdrawn` either, saved majors
 and counties are then rewritten, which takes seconds for 50,000 students.
@@ -50,7 +51,7 @@ and counties are then rewritten, which takes seconds for 50,000 students.
 | `GET /ranking` | Officers | The order in which matching serves applicants |
 | `POST /matching` | Officers | Offers what's left to those who still need it and aren't withdrawn, within each fund's limits |
 | `GET /awards` | Officers, or a student for their own | Can be narrowed by `?student_id=` and `?fund_id=` |
-| `POST /awards/:id/accept`, `/decline` | The award's student | |
+| `POST /awards/:id/accept`, `/decline` | The award's student | Waits while a matching run is under way |
 | `POST /awards/:id/revoke` | Officers | Returns an offered or accepted award to its fund |
 | `GET /unspent-funds` | Officers | The funds that have money left |
 | `GET /funds/:id/eligible-students` | Officers | Those who qualify, have `unmet_need` and aren't withdrawn. Each one's `stage` is `ready`, `not_applied`, `not_scored` or `declined`, or if only the fund is in the way, `at_max_award`, `fund_full`, `below_min_award` or `fund_empty` |
@@ -142,6 +143,8 @@ tested. With a minimum of $500, the proofs would allow $500 for a student who sh
 - That no reply tells a member of a student's finances or another member's scores and conflicts, or
   tells a student of scores or a classmate's finances (src/secrets.tests). That leaves out how long a
   reply takes, and what a student can guess from their own offers when money is short.
+- That answers and revocations wait for a run, however long it takes, and that none is lost
+  (src/model.tests).
 - Races, crashes and retries. Matching is raced with each of the model's actions, and a decline with
   an accept and with a revoke. Only some orders and faults are tried.
 

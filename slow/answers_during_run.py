@@ -18,7 +18,8 @@ def match():
 
 
 def match_while_students(verb, status):
-    execute("analyze")  # as Postgres would have done in the days since the first run
+    # As Postgres would have done in the days since the first run.
+    execute("analyze student, application, score, fund, award")
     offers = random.Random(1).sample(every_row("/awards"), 100)
     tokens = {offer["student_id"]: token_of({"id": offer["student_id"]}) for offer in offers}
 

@@ -8,12 +8,17 @@ import server/verbs { Verbs }
 import ./access { Awards, Officer, Student, Table, User }
 import ./inputs { Paging }
 import ./money { Usd }
+import ./turns
 
 pub fn add_routes(edit router: access.Router) {
   router.read("GET /awards", list_awards)
-  router.change("POST /awards/:id/accept", accept)
-  router.change("POST /awards/:id/decline", decline)
-  router.change("POST /awards/:id/revoke", revoke)
+
+  // An answer may have to wait for a run, and for others that were waiting before it.
+  router.with(http.Options { time_limit: 30m }, group => {
+    turns.change(edit group, :answer, "POST /awards/:id/accept", accept)
+    turns.change(edit group, :answer, "POST /awards/:id/decline", decline)
+    turns.change(edit group, :answer, "POST /awards/:id/revoke", revoke)
+  })
 }
 
 type Status = offered | accepted | declined | revoked

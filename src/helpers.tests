@@ -88,8 +88,8 @@ pub fn refusal_of(statement: sql.Statement) -> Text {
 
 pub fn run_match() -> Reply { admin().post("/matching", "") }
 
-// A matching run takes about 70 ms of a scene's time, and any other request about 30.
-pub type Lag = Int where 0 <= it <= 100
+// A matching run takes about 100 ms of a scene's time, and any other request about 30.
+pub type Lag = Int where 0 <= it <= 130
 
 pub fn after_lag<T>(lag: Lag, call: fn() -> T) -> T {
   if lag > 0 { wait(Duration.from_ms(lag)) }
@@ -99,7 +99,7 @@ pub fn after_lag<T>(lag: Lag, call: fn() -> T) -> T {
 // Runs the test many times, with `second` starting at several points in `first`, and after it. If
 // they only started together, the shorter one would always win.
 pub fn race(first: concurrent fn() -> Reply, second: concurrent fn() -> Reply) -> (Reply, Reply) {
-  lag = each(0, 10, 20, 30, 40, 50, 80)
+  lag = each(0, 10, 20, 30, 40, 50, 60, 70, 80, 110)
   simulate(only: [], () => tasks.all(() => first(), () => after_lag(lag, second)))
 }
 

@@ -20,6 +20,7 @@ import ./reports
 import ./requests
 import ./scores
 import ./students
+import ./turns
 
 fn add_routes(edit router: access.Router) {
   accounts.add_routes(edit router)
@@ -49,12 +50,13 @@ pub fn main() {
 
   // Check the settings first, since a migration can't be undone.
   http_config.validate(host)
+  _ = settings.int("SQL_POOL", min: turns.least_connections)
 
   // Transactions behave as if they ran one at a time, across all copies of the server. So what a
   // handler has checked is still true when it commits.
   var opened = db.open_from_settings(db.all_serializable())
 
-  // If a matching run keeps losing to students' answers, those wait while it runs alone. By
+  // If a matching run keeps losing to corrections or conflicts, those wait while it runs alone. By
   // default, a large run would be too slow to get that turn.
   opened.max_write_pause = matching.longest_run
   opened.migrate<database.Migrations>()

@@ -31,13 +31,15 @@ test "whatever fails during matching and declining, retries leave exact balances
   })
 }
 
-// The lost run's transaction holds its key until the database ends it, which has to be soon.
+// The lost run holds its key or its turn until the database ends its transaction, which has to be
+// soon.
 test "a run whose connection goes silent can be retried" {
+  nth = each(1..=20)
   with_server(() => {
     _ = add_account("max", "committee").score(enroll("ann").apply(), 90)
     fund = add_fund("1500")
     officer = admin().with_header("idempotency-key", "first run")
-    _ = simulate(replay: "stalled(sql_request, 3)", () => officer.post("/matching", ""))
+    _ = simulate(replay: "stalled(sql_request, {nth})", () => officer.post("/matching", ""))
     expect officer.post("/matching", "").status() == 200
     expect awards() == ["ann {fund} 1000.00"]
   })

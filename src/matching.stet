@@ -4,7 +4,6 @@ import sql { Row }
 import server/db { Db, Tx }
 import server/http
 import server/row
-import server/verbs { Verbs }
 import ./access { Awards, Officer }
 import ./allocation { Applicant, Fund }
 import ./award_ids { Numbered }
@@ -12,6 +11,7 @@ import ./ledger
 import ./money { Usd }
 import ./plan
 import ./scores
+import ./turns
 
 // A run may compare every applicant with every fund, which takes seconds at a large university.
 pub const longest_run = 60s
@@ -19,7 +19,7 @@ pub const longest_run = 60s
 pub fn add_routes(edit router: access.Router) {
   // A run holds every fund at once, and one with the most labels takes about 450 KB.
   router.with(http.Options { cpu: longest_run, memory: 1 << 30, time_limit: 5m }, group => {
-    group.change("POST /matching", run_matching)
+    turns.change(edit group, :run, "POST /matching", run_matching)
   })
 }
 
@@ -27,7 +27,8 @@ pub fn add_routes(edit router: access.Router) {
 data Outcome is Json { offers: Int, total: Usd, unscored: Int }
 
 // The transaction is serializable, so the balances, shares and needs that it reads still hold when
-// it commits. If another officer's run gets in first, this one starts again.
+// it commits. Answers and other runs wait their turn, and if a correction gets in first, it starts
+// again.
 fn run_matching(officer: Officer, edit tx: Tx) -> Outcome {
   // What's saved is the plan for the rows that were read, all of it and once.
   claim before plan.awards_for(applicants, funds, _) {

@@ -613,7 +613,7 @@ test "a conflict that's on record before a run's awards are, comes before that r
   pick: Pick,
 ) {
   set_time_limit(5m)
-  lag = each(0, 30, 60)
+  lag = each(0, 30, 60, 80)
   with_server(() => {
     var (campus, model) = open_campus()
 

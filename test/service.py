@@ -18,8 +18,12 @@ local = threading.local()
 
 def call(token, method, path, body=None, status=200, copy=0):
     connections = local.__dict__.setdefault("connections", {})
-    if copy not in connections:
+    used_at = local.__dict__.setdefault("used_at", {})
+
+    # The server closes a connection that's been idle for long.
+    if time.monotonic() - used_at.get(copy, -math.inf) > 30:
         connections[copy] = http.client.HTTPConnection("127.0.0.1", PORTS[copy], timeout=400)
+    used_at[copy] = time.monotonic()
     headers = {"authorization": f"Bearer {token}", "content-type": "application/json"}
     connections[copy].request(method, path, None if body is None else json.dumps(body), headers)
     reply = connections[copy].getresponse()
