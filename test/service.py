@@ -45,6 +45,10 @@ def execute(statements):
     subprocess.run(["psql", "-q", os.environ["DATABASE_URL"], "-c", statements], check=True)
 
 
+def number(query):
+    return int(subprocess.check_output(["psql", "-At", os.environ["DATABASE_URL"], "-c", query]))
+
+
 def add_applicants(count, cap, major="'art'", county="'kern'"):
     """Adds scored applicants by SQL, since the API would take minutes. Labels may use their `id`."""
     execute(f"""
