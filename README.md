@@ -13,7 +13,8 @@ Postgres 14 or later has to be installed. This starts the service on a developme
 For production, `stet release` builds it into out/. Set `DATABASE_URL` and `ADMIN_TOKEN`, and if you
 need them, `HOST`, `PORT`, `HOSTS` (the names that it answers to) and `SQL_POOL` (its connections to
 the database, which are 16 by default and at least 4). It migrates the database as it starts, and
-several copies can share one. When upgrading from a release that has no limits on funds,
+several copies can share one. Its role has to own the tables, since a run refreshes Postgres's
+statistics on the awards. When upgrading from a release that has no limits on funds,
 stop the old copies first. They'd ignore `min_award`, the database refuses their writes if those break
 the newer rules, and they won't start again. If that release has no `withdrawn` either, saved majors
 and counties are then rewritten, which takes seconds for 50,000 students.

@@ -269,5 +269,36 @@ pub Migrations is db.Schema {
       message: "A student's share would be above the fund's max_award. Revoke an award first.",
     ),
     db_rules.drop("shares_are_within_max_award"),
+    // If one fund or one student has most of the awards, Postgres expects that of every other too,
+    // and reads the whole table for each. This tells it to expect about 100 to a fund, and 5 to a
+    // student.
+    db.step(
+      "expect_awards_to_be_spread",
+      """
+        alter table award
+          alter column fund_id set (n_distinct = -0.01),
+          alter column student_id set (n_distinct = -0.2);
+        analyze award
+        """,
+    ).ignorable(),
+    // A fund that does have most of them is then still paged without sorting them for each page.
+    db.step(
+      "index_awards_by_fund_in_order",
+      "create index award_by_fund_in_order on award (fund_id, id); drop index award_by_fund",
+    ).ignorable(),
+    // A run can multiply the awards at a stroke, and plans that were made for a few would be kept
+    // until Postgres noticed. This replaces them at once, even for the rules at that run's commit.
+    db.step(
+      "analyze_new_awards",
+      """
+        create function analyze_awards() returns trigger language plpgsql as $$
+          begin
+            analyze award;
+            return null;
+          end $$;
+        create trigger analyze_awards after insert on award
+          for each statement execute function analyze_awards()
+        """,
+    ).ignorable(),
   ]
 }

@@ -44,6 +44,8 @@ fn list_eligible_students(
 ) -> Page<Eligible> {
   fund = error.found(tx.find<ledger.Fund>(ledger.funds(officer), id))
   asked = fund.restrictions
+
+  // The `+ 0` keeps Postgres from reading all of the fund's awards to find each student's share.
   rows: sql.Rows<Eligible> = """
     select need.id as student_id, need.name, need.unmet_need,
       case
@@ -51,7 +53,7 @@ fn list_eligible_students(
         when exists (select 1 from {access.counted_scores(officer)} where score.student_id = need.id)
           then (select {stage_once_scored(fund)}
             from (select coalesce(sum(award.amount), 0) as share from {access.standing_awards(officer)}
-              where award.student_id = need.id and award.fund_id = {id}) held)
+              where award.student_id = need.id and award.fund_id + 0 = {id}) held)
         when exists (select 1 from {access.applications(officer)}
           where application.student_id = need.id) then 'not_scored'
         else 'not_applied'
