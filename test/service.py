@@ -32,13 +32,13 @@ def call(token, method, path, body=None, status=200, copy=0):
     return json.loads(text, parse_float=decimal.Decimal)
 
 
-def every_row(path):
-    rows, page = [], call(ADMIN, "GET", path)
+def every_row(path, token=ADMIN):
+    rows, page = [], call(token, "GET", path)
     while True:
         rows += page["items"]
         if "next" not in page:
             return rows
-        page = call(ADMIN, "GET", f"{path}{'&' if '?' in path else '?'}after={page['next']}")
+        page = call(token, "GET", f"{path}{'&' if '?' in path else '?'}after={page['next']}")
 
 
 def execute(statements):
