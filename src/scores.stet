@@ -5,6 +5,7 @@ import sql { Row }
 import server/db { Page, Tx }
 import server/verbs { Verbs }
 import ./access { Member, Officer, User }
+import ./bookmarks { Bookmark }
 import ./conflicts
 import ./inputs { Paging }
 
@@ -25,7 +26,12 @@ fn list_scores(user: User, paging: Paging) -> Page<Score> {
     left join {access.conflicts_seen_by(user)}
       on conflict.student_id = score.student_id and conflict.member_id = score.member_id
     """
-  db.page<Score>(rows, "application_id, member_id", paging.page())
+  Bookmark { reached, wanted } = bookmarks.read(paging)
+  rest = rows.where("application_id >= {reached else 0}")
+  bookmarks.marked(
+    db.page<Score>(rest, "application_id, member_id", wanted),
+    last => last.application_id,
+  )
 }
 
 type Points = Int where 0 <= it <= 100

@@ -1,5 +1,5 @@
 import keys
-import server/scenarios
+import server/scenarios { Reply }
 import ./helpers { add_account, admin, enroll, test_keys, with_server }
 
 with scenarios, Keys, keys.KeyChecks = test_keys()
@@ -44,5 +44,60 @@ test "only the committee scores, and students see no scores" {
     expect ann.score(id, 100).status() == 403
     expect add_account("olga", "officer").score(id, 100).status() == 403
     expect ann.client.get("/scores").status() == 403 and ann.client.get("/ranking").status() == 403
+  })
+}
+
+// Each applicant has three scores, and the last two are tied.
+fn score_four_applicants() {
+  members = ["max", "mia", "mo"].map(name => add_account(name, "committee"))
+  for points in [10, 30, 20, 20] {
+    id = enroll("ann").apply()
+    for member in members { _ = member.score(id, points) }
+  }
+}
+
+fn rows_of(page: Reply) -> List<Text> {
+  List.filled_by(page.int_at("items.size"), i => page.json_at("items.{i}"))
+}
+
+test "pages of any size add up to the whole list, even by an earlier release's cursors" {
+  (path, limit, is_bare) = (each("/scores", "/ranking"), each(1..=4), each(false, true))
+  with_server(() => {
+    score_four_applicants()
+    var page = admin().get("{path}?limit={limit}")
+    var rows = rows_of(page)
+    while page.contains(`"next"`) {
+      expect page.int_at("items.size") == limit
+      next = page.text_at("next")
+      after = if is_bare { next.cut('.').1 else next } else { next }
+      page = admin().get("{path}?limit={limit}&after={after}")
+      rows.append(rows_of(page))
+    }
+
+    expect rows == rows_of(admin().get(path))
+  })
+}
+
+test "a next that's damaged, or is another list's, is refused" {
+  (path, other) = each(("/scores", "/ranking"), ("/ranking", "/scores"))
+  with_server(() => {
+    score_four_applicants()
+    (next, others) = (
+      admin().get("{path}?limit=1").text_at("next"),
+      admin().get("{other}?limit=1").text_at("next"),
+    )
+    for after in [
+      "1",
+      "1.",
+      ".",
+      "1.x",
+      "-{next}",
+      "x{next}",
+      "{next}x",
+      "{"9".repeat(20)}{next}",
+      others,
+    ] {
+      expect admin().get("{path}?after={after}").status() == 400
+    }
   })
 }
