@@ -128,7 +128,8 @@ tested. With a minimum of $500, the proofs would allow $500 for a student who sh
   conflicted score and a withdrawn student drop out, the two reports and their stages, each
   application's `awarded` and `unmet_need`, the two lists by `has_award`, and the totals in a run's
   reply. They're compared with a plain model after each of a series of generated actions
-  (src/model.tests). There a student also has to be `ready` just if a run would make them an offer,
+  (src/model.tests). That covers the running total of each applicant's scores, which the database
+  keeps and the ranking is read from. There a student also has to be `ready` just if a run would make them an offer,
   were they and that fund alone.
 - How a list by `has_award` is paged, and which values that takes (src/awarded.tests).
 - That no offer shrinks to make room for another fund's minimum, and which values a limit takes

@@ -207,20 +207,21 @@ pub fn own_scores(member: Member) -> Table<Scores> {
   Scores.rows().restrict_to("member_id = {member.id}")
 }
 
-// A score stays on record once its member has declared a conflict, but it no longer counts.
-pub fn counted_scores(_: Officer) -> sql.Rows<Scores> {
-  Scores.rows().read_only().where("""
-    not exists (select 1 from {Conflicts.rows()}
-      where conflict.student_id = score.student_id and conflict.member_id = score.member_id)
-    """)
-}
-
 pub fn scores_seen_by(user: User) -> sql.Rows<Scores> {
   match user.role {
     :officer => Scores.rows().read_only()
     :committee => Scores.rows().where("member_id = {user.id}").read_only()
     :student => fail error.forbidden()
   }
+}
+
+pub type Tallies {}
+Tallies is tables.Shared { name = "tally" }
+
+// Has a row for each applicant who has a score that counts. A score stays on record once its member
+// has declared a conflict, but it no longer counts.
+pub fn tallies(_: Officer) -> sql.Rows<Tallies> {
+  Tallies.rows().read_only().where("scored_by > 0")
 }
 
 pub type Conflicts {}

@@ -300,5 +300,55 @@ pub Migrations is db.Schema {
           for each statement execute function analyze_awards()
         """,
     ).ignorable(),
+    // The sum and the number of each applicant's scores that count, kept by the same transaction as
+    // the score or the conflict. A change only adds its difference, since reading the other scores
+    // would make members who score at once conflict. Equal means are equal as floats too.
+    db.step(
+      "create_tally",
+      """
+        create table tally (
+          student_id bigint primary key,
+          application_id bigint not null,
+          points bigint not null,
+          scored_by bigint not null,
+          mean float8 generated always as (points::float8 / nullif(scored_by, 0)) stored);
+        create function add_to_tally(student bigint, more_points int, more_scores int)
+          returns void language plpgsql as $$
+          begin
+            insert into tally select student_id, id, more_points, more_scores
+              from application where student_id = student
+            on conflict (student_id) do update
+              set points = tally.points + more_points, scored_by = tally.scored_by + more_scores;
+          end $$;
+        create function tally_score() returns trigger language plpgsql as $$
+          begin
+            if tg_op <> 'INSERT' and not exists (select 1 from conflict
+                where student_id = old.student_id and member_id = old.member_id) then
+              perform add_to_tally(old.student_id, -old.points, -1);
+            end if;
+            -- A rule refuses a new or a changed score that has a conflict.
+            if tg_op <> 'DELETE' then
+              perform add_to_tally(new.student_id, new.points, 1);
+            end if;
+            return null;
+          end $$;
+        create function tally_conflict() returns trigger language plpgsql as $$
+          begin
+            perform add_to_tally(student_id, -points, -1) from score
+              where student_id = new.student_id and member_id = new.member_id;
+            return null;
+          end $$;
+        create trigger tally_score after insert or update or delete on score
+          for each row execute function tally_score();
+        create trigger tally_conflict after insert on conflict
+          for each row execute function tally_conflict();
+        insert into tally select student_id, application.id, sum(points), count(*)
+          from score join application using (student_id)
+          where not exists (select 1 from conflict
+            where conflict.student_id = score.student_id and conflict.member_id = score.member_id)
+          group by student_id, application.id;
+        create index tally_by_place on tally (mean desc, application_id) where scored_by > 0
+        """,
+    ).ignorable(),
   ]
 }

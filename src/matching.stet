@@ -65,8 +65,8 @@ fn run_matching(officer: Officer, edit tx: Tx) -> Outcome {
   unscored = row.required(tx.one<Int>("""
     select count(*) from {access.applications(officer)}
     join {access.students_in_round(officer)} on student.id = application.student_id
-    where not exists (select 1 from {access.counted_scores(officer)}
-      where score.student_id = application.student_id)
+    where not exists (select 1 from {access.tallies(officer)}
+      where tally.student_id = application.student_id)
     """))
 
   var paused_at = Clock.monotonic()

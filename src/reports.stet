@@ -50,7 +50,7 @@ fn list_eligible_students(
     select need.id as student_id, need.name, need.unmet_need,
       case
         when {id} = any(need.declined_fund_ids) then 'declined'
-        when exists (select 1 from {access.counted_scores(officer)} where score.student_id = need.id)
+        when exists (select 1 from {access.tallies(officer)} where tally.student_id = need.id)
           then (select {stage_once_scored(fund)}
             from (select coalesce(sum(award.amount), 0) as share from {access.standing_awards(officer)}
               where award.student_id = need.id and award.fund_id + 0 = {id}) held)

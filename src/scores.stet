@@ -70,19 +70,24 @@ pub data Standing is Json, Row {
   scored_by: Int,
 }
 
-// Has a row for each applicant who has a score that counts. Of two with the same mean, the one who
-// applied first has the better place.
-pub fn standings(officer: Officer) -> sql.Rows<Standing> {
+// Has a row for each applicant who has a score that counts, or for the `most` that come after the
+// first `skipped`. Of two with the same mean, the one who applied first has the better place.
+pub fn standings(officer: Officer, skipped: Int = 0, most: Int? = none) -> sql.Rows<Standing> {
   """
-    select row_number() over (order by avg(score.points) desc, application.id) as place,
-      application.id as application_id, application.student_id,
-      round(avg(score.points), 4) as score, count(*) as scored_by
-    from {access.applications(officer)}
-    join {access.counted_scores(officer)} on score.student_id = application.student_id
-    group by application.id, application.student_id
+    select {skipped} + row_number() over (order by mean desc, application_id) as place,
+      application_id, student_id, round(points::numeric / scored_by, 4) as score, scored_by
+    from (select * from {access.tallies(officer)}
+      order by mean desc, application_id offset {skipped} limit {most}) ranked
     """
 }
 
 fn list_ranking(officer: Officer, paging: Paging) -> Page<Standing> {
-  db.page<Standing>(standings(officer), "place", paging.page())
+  Bookmark { reached, wanted } = bookmarks.read(paging)
+  rows = match reached {
+    // One more than the page shows says whether there's another.
+    some(place) => standings(officer, skipped: place, most: wanted.limit + 1)
+    none => standings(officer)
+  }
+
+  bookmarks.marked(db.page<Standing>(rows, "place", wanted), last => last.place)
 }

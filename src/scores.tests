@@ -1,6 +1,12 @@
 import keys
+import tasks
 import server/scenarios { Reply }
-import ./helpers { add_account, admin, enroll, test_keys, with_server }
+import server/test_db
+import ./database
+import ./helpers {
+  SmallRound, add_account, admin, enroll, signed_in, small_round, test_keys, with_server,
+}
+import ./main
 
 with scenarios, Keys, keys.KeyChecks = test_keys()
 
@@ -99,5 +105,65 @@ test "a next that's damaged, or is another list's, is refused" {
     ] {
       expect admin().get("{path}?after={after}").status() == 400
     }
+  })
+}
+
+// Each line has an applicant's place, their application's id, their mean and how many scored them.
+fn places_in(page: Reply) -> List<Text> {
+  List.filled_by(page.int_at("items.size"), i => {
+    ["place", "application_id", "score", "scored_by"]
+      .map(name => page.json_at("items.{i}.{name}"))
+      .join(" ")
+  })
+}
+
+test "a later page of the ranking has the places as they then stand" {
+  with_server(() => {
+    SmallRound { max, ann, .. } = small_round()
+    next = admin().get("/ranking?limit=1").text_at("next")
+    _ = add_account("mia", "committee").score(1, 60)
+    expect places_in(admin().get("/ranking?after={next}")) == ["2 1 75.0000 2", "3 3 70.0000 1"]
+
+    _ = max.declare_conflict(ann)
+    expect places_in(admin().get("/ranking?after={next}")) == ["2 3 70.0000 1", "3 1 60.0000 1"]
+  })
+}
+
+test "members who score one applicant at once are all counted, but for one who has a conflict" {
+  with_server(() => {
+    ann = enroll("ann")
+    id = ann.apply()
+    members = ["max", "mia", "mo"].map(name => add_account(name, "committee"))
+    _ = members[2].score(id, 100)
+    statuses = simulate(only: [], () => tasks.map_index(4, i => {
+      reply = if i == 3 { members[2].declare_conflict(ann) } else { members[i].score(id, 10 * i) }
+      reply.status()
+    }))
+
+    expect statuses is [200, 200, 200 | 403, 200]
+    expect places_in(admin().get("/ranking")) == ["1 1 5.0000 2"]
+  })
+}
+
+// The migrations of the last release that kept no tallies.
+const earlier_steps = 32
+
+test "scores and conflicts that an earlier release saved are ranked, and can still change" {
+  inserts: [Sql] = [
+    """
+      insert into account (name, role) values ('max', 'committee'), ('mia', 'committee'),
+        ('ann', 'student'), ('bo', 'student'), ('cy', 'student');
+      insert into student select id, name, 'art', 'kern', 3, 1000, 0 from account where id > 3;
+      insert into application (student_id, statement) values (6, ''), (5, ''), (4, '');
+      insert into score values (4, 2, 90), (4, 3, 71), (5, 2, 100), (5, 3, 60), (6, 2, 100)
+      """,
+    "insert into conflict values (5, 2), (6, 2)",
+  ]
+
+  test_db.run(main.main, database.Migrations.steps[..earlier_steps], inserts: inserts, () => {
+    expect places_in(admin().get("/ranking")) == ["1 3 80.5000 2", "2 2 60.0000 1"]
+    mia = signed_in("mia", 3)
+    _ = [mia.score(1, 70), mia.score(3, 0)]
+    expect places_in(admin().get("/ranking")) == ["1 1 70.0000 1", "2 2 60.0000 1", "3 3 45.0000 2"]
   })
 }
