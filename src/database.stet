@@ -282,10 +282,11 @@ pub Migrations is db.Schema {
         """,
     ).ignorable(),
     // A fund that does have most of them is then still paged without sorting them for each page.
+    // Adding them up is twice as quick by award_by_fund, so that stays.
     db.step(
       "index_awards_by_fund_in_order",
-      "create index award_by_fund_in_order on award (fund_id, id); drop index award_by_fund",
-    ).ignorable(),
+      "create index award_by_fund_in_order on award (fund_id, id)",
+    ),
     // A run can multiply the awards at a stroke, and plans that were made for a few would be kept
     // until Postgres noticed. This replaces them at once, even for the rules at that run's commit.
     db.step(
