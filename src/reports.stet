@@ -7,7 +7,9 @@ import server/verbs { Verbs }
 import ./access { Officer }
 import ./inputs { Paging }
 import ./ledger
+import ./limits { Limits }
 import ./money { Usd }
+import ./restrictions { Restrictions }
 
 pub fn add_routes(edit router: access.Router) {
   router.read("GET /unspent-funds", list_unspent_funds)
@@ -34,6 +36,23 @@ Stage is Row
 
 data Eligible is Json, Row { student_id: Int, name: Text, unmet_need: Usd, stage: Stage }
 
+data Offering is Row {
+  id: Int,
+  balance: Usd,
+  restrictions: Restrictions,
+  limits: Limits,
+  is_full: Bool,
+}
+
+// Each page reads this, so a fund's recipients are only counted if it has a limit on them.
+fn offerings(officer: Officer) -> sql.Rows<Offering> {
+  """
+    select fund.*,
+      case when max_recipients is null then false else recipients >= max_recipients end as is_full
+    from {ledger.funds(officer)} fund
+    """
+}
+
 // Those who haven't applied are listed too, since they're who an officer with unspent money is
 // looking for.
 fn list_eligible_students(
@@ -42,19 +61,21 @@ fn list_eligible_students(
   id: Int,
   paging: Paging,
 ) -> Page<Eligible> {
-  fund = error.found(tx.find<ledger.Fund>(ledger.funds(officer), id))
+  fund = error.found(tx.find<Offering>(offerings(officer), id))
   asked = fund.restrictions
 
-  // The `+ 0` keeps Postgres from reading all of the fund's awards to find each student's share.
+  // Each student's rows have to be found by their id. For an `exists`, Postgres would read
+  // everyone's for each page, and without the `+ 0` it may read all of the fund's awards for each
+  // student.
   rows: sql.Rows<Eligible> = """
     select need.id as student_id, need.name, need.unmet_need,
       case
         when {id} = any(need.declined_fund_ids) then 'declined'
-        when exists (select 1 from {access.tallies(officer)} where tally.student_id = need.id)
+        when (select true from {access.tallies(officer)} where tally.student_id = need.id)
           then (select {stage_once_scored(fund)}
             from (select coalesce(sum(award.amount), 0) as share from {access.standing_awards(officer)}
               where award.student_id = need.id and award.fund_id + 0 = {id}) held)
-        when exists (select 1 from {access.applications(officer)}
+        when (select true from {access.applications(officer)}
           where application.student_id = need.id) then 'not_scored'
         else 'not_applied'
       end as stage
@@ -69,14 +90,14 @@ fn list_eligible_students(
 
 // The first thing that keeps the fund from a student with this `need` and `held.share`. A limit
 // that it doesn't have is null, so no comparison with it holds, and `least` leaves it out.
-fn stage_once_scored(fund: ledger.Fund) -> sql.Fragment<Stage> {
-  is_full = fund.max_recipients is some(most) and fund.recipients >= most
+fn stage_once_scored(fund: Offering) -> sql.Fragment<Stage> {
+  Limits { max_award, min_award, .. } = fund.limits
   """
     case
-      when held.share >= {fund.max_award}::numeric then 'at_max_award'
-      when held.share = 0 and {is_full} then 'fund_full'
-      when least(need.unmet_need, {fund.balance}::numeric, {fund.max_award}::numeric - held.share)
-        < {fund.min_award}::numeric then 'below_min_award'
+      when held.share >= {max_award}::numeric then 'at_max_award'
+      when held.share = 0 and {fund.is_full} then 'fund_full'
+      when least(need.unmet_need, {fund.balance}::numeric, {max_award}::numeric - held.share)
+        < {min_award}::numeric then 'below_min_award'
       when {fund.balance == 0} then 'fund_empty'
       else 'ready'
     end

@@ -18,20 +18,20 @@ pub fn add_routes(edit router: access.Router) {
 data Score is Json, Row { application_id: Int, member_id: Int, points: Int, counts: Bool }
 
 fn list_scores(user: User, paging: Paging) -> Page<Score> {
-  rows: sql.Rows<Score> = """
-    select application.id as application_id, score.member_id, score.points,
-      conflict.member_id is null as counts
-    from {access.scores_seen_by(user)}
-    join {access.applications_seen_by(user)} on application.student_id = score.student_id
-    left join {access.conflicts_seen_by(user)}
-      on conflict.student_id = score.student_id and conflict.member_id = score.member_id
-    """
   Bookmark { reached, wanted } = bookmarks.read(paging)
-  rest = rows.where("application_id >= {reached else 0}")
-  bookmarks.marked(
-    db.page<Score>(rest, "application_id, member_id", wanted),
-    last => last.application_id,
-  )
+
+  // The subqueries go an application at a time. For a join, Postgres may read every score.
+  rows: sql.Rows<Score> = """
+    select application.id as application_id, given.member_id, given.points,
+      (select true from {access.conflicts_seen_by(user)} where conflict.member_id = given.member_id
+        and conflict.student_id = application.student_id) is null as counts
+    from {access.applications_seen_by(user)}
+    cross join lateral (select member_id, points from {access.scores_seen_by(user)}
+      where score.student_id = application.student_id order by member_id) given
+    where application.id >= {reached else 0}
+    """
+  page = db.page<Score>(rows, "application_id, member_id", wanted)
+  bookmarks.marked(page, last => last.application_id)
 }
 
 type Points = Int where 0 <= it <= 100

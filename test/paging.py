@@ -39,7 +39,7 @@ def scene():
         insert into fund (name, donated, majors, counties)
           select 'new', 1, '{{}}', '{{}}' from generate_series(1, {APPLICANTS})
         """)
-    execute("set client_min_messages = error; analyze")
+    execute("vacuum analyze account, student, application, score, conflict, tally, fund, award")
 
     # Each page of eligible students also adds up its fund's awards. slow/long_lists.py times that.
     lists = [(ADMIN, path) for path in """
