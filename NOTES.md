@@ -61,6 +61,7 @@ None.
   run as usual, and nothing is taken back from anyone.
 - An application's `awarded` is the sum of the student's offered and accepted awards, from all funds
   and runs, and its `unmet_need` is their cap less that. A withdrawn student's has both too.
+- The committee sees neither amount, since they add up to a student's cap.
 - `?has_award=true` lists the applications whose `awarded` is above zero, and `false` the others. Any
   other value gets 400, even an empty one.
 - A student whose other aid is above their cost has a cap of zero.

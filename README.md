@@ -131,7 +131,8 @@ tested. With a minimum of $500, the proofs would allow $500 for a student who sh
   (src/model.tests). That covers the running total of each applicant's scores, which the database
   keeps and the ranking is read from. There a student also has to be `ready` just if a run would make them an offer,
   were they and that fund alone.
-- How a list by `has_award` is paged, and which values that takes (src/awarded.tests).
+- How a list by `has_award` is paged, and which values that takes (src/awarded.tests), and how the
+  scores and the ranking are (src/scores.tests).
 - That no offer shrinks to make room for another fund's minimum, and which values a limit takes
   (src/limits.tests).
 - That a run starts again if a conflict is declared, or a student that it would make an offer to is
@@ -151,6 +152,14 @@ tested. With a minimum of $500, the proofs would allow $500 for a student who sh
   an accept and with a revoke. Only some orders and faults are tried.
 
 The scripts in test/ race two real copies of the server, and match 50,000 applicants against 2,000
-funds, which takes seconds and mustn't fail the health check. They need Python 3 and psql.
-slow/many_awards.py is run by hand. It has limited funds make 250,000 awards in one run, which takes
-about a minute.
+funds, which takes seconds and mustn't fail the health check. They also count the rows that Postgres
+reads for each list, and as a round suddenly grows. They need Python 3 and psql.
+
+Those in slow/ are run by hand, and each has 50,000 applicants. These are their times on four cores:
+
+| Script | What it does | It takes |
+|-|-|-|
+| many_awards.py | Limited funds make 250,000 awards in one run | 45 s |
+| answers_during_run.py | Matches again while a student answers every 5 s | 6 to 20 s |
+| after_large_run.py | Lists the unspent funds and matches again, straight after a large run | 1 s |
+| long_lists.py | Reads all 250,000 scores, the whole ranking, or a fund's eligible students | 1 to 4 s each, or 9 s for a fund with 50,000 recipients and a limit on them |

@@ -30,7 +30,7 @@ def match_while_students(verb, status):
     # No student waits for another's reply, and they go to each copy in turn.
     with concurrent.futures.ThreadPoolExecutor(len(offers) + 1) as pool:
         run, answers = pool.submit(timed, f"matching during {verb}s", match, within=120), []
-        while not concurrent.futures.wait([run], timeout=5).done:
+        while not concurrent.futures.wait([run], timeout=5 if answers else 1).done:
             answers.append(pool.submit(answer, offers[len(answers)], len(answers) % 2))
 
     answered = sorted(each.result() for each in answers)
