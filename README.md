@@ -63,10 +63,10 @@ to pass as `?after=` if there are more, beside whatever narrowed it. An error ha
 sometimes a `code`. A write that's sent again with the same `Idempotency-Key` header isn't done twice,
 except that it issues a new token.
 
-Nothing in a request is ignored, except by the health check. An unknown field, or a name in the query
-that the route doesn't take, gets a 400 that names it. Accepting, declining, revoking, matching,
-declaring a conflict, issuing a token and every GET take no body, or `{}`. An empty `student_id` or
-`fund_id` gets 400, and an empty `after` gives the first page.
+On every route but the health check, an unknown field, or a name in the query that the route doesn't
+take, gets a 400 that names it. Accepting, declining, revoking, matching, declaring a conflict, issuing
+a token and each GET take no body, or `{}`. An empty `student_id` or `fund_id` gets 400, and an empty
+`after` gives the first page.
 
 A fund may have three limits, beside `donated`. It shows those that it has, and `null` lifts one.
 
@@ -129,8 +129,9 @@ tested. With a minimum of $500, the proofs would allow $500 for a student who sh
   application's `awarded` and `unmet_need`, the two lists by `has_award`, and the totals in a run's
   reply. They're compared with a plain model after each of a series of generated actions
   (src/model.tests). That covers the running total of each applicant's scores, which the database
-  keeps and the ranking is read from. There a student also has to be `ready` just if a run would make them an offer,
-  were they and that fund alone.
+  keeps and the ranking is read from.
+- That a student is `ready` just if a run with no other student or money makes them an offer
+  (src/model.tests).
 - How a list by `has_award` is paged, and which values that takes (src/awarded.tests), and how the
   scores and the ranking are (src/scores.tests).
 - That no offer shrinks to make room for another fund's minimum, and which values a limit takes

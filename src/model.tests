@@ -456,22 +456,25 @@ fn Campus.expected_eligible(self, model: Model, fund: Int) -> List<EligibleRow> 
 
 // ## Tests
 
-fn Campus.play(self, edit model: Model, actions: [Action]) {
+fn Campus.take_steps(self, edit model: Model, actions: [Action]) {
   for action in actions {
     aimed = model.aim(action)
     reply = @send(model, aimed)
     expect reply == model.act(aimed)
+  }
+}
+
+// Compares the books after each action too.
+fn Campus.play(self, edit model: Model, actions: [Action]) {
+  for action in actions {
+    @take_steps(edit model, [action])
     expect shown_books() == @expected_books(model)
   }
 }
 
-fn Campus.set_limits(self, edit model: Model, fund: Fund, limits: (Limit?, Limit?, Places?)) {
+fn setting(fund: Fund, limits: (Limit?, Limit?, Places?)) -> List<Action> {
   (most, least, places) = limits
-  @play(edit model, [
-    :set_max_award(fund, most),
-    :set_min_award(fund, least),
-    :set_max_recipients(fund, places),
-  ])
+  [:set_max_award(fund, most), :set_min_award(fund, least), :set_max_recipients(fund, places)]
 }
 
 fn record(name: Str, major: Major, county: County, gpa: Gpa?, aid: Usd) -> Record {
@@ -532,7 +535,7 @@ test "the server agrees with a plain model when the funds start with limits" (
   set_time_limit(5m)
   with_server(() => {
     var (campus, model) = open_campus()
-    for fund in all_funds { campus.set_limits(edit model, fund, limits[fund]) }
+    for fund in all_funds { campus.play(edit model, setting(fund, limits[fund])) }
     campus.play(edit model, [:run, :apply(4), :score(0, 3, 4), :score(0, 4, 3)])
     campus.play(edit model, actions + [:run])
   })
@@ -559,9 +562,9 @@ test "a student is ready just if a run with no other student or money makes them
   limited_funds = each(0, 4)
   with_server(() => {
     var (campus, model) = open_campus()
-    for fund in 0..limited_funds { campus.set_limits(edit model, fund, limits[fund]) }
-    campus.play(edit model, [:run, :score(0, 3, 4)])
-    campus.play(edit model, actions)
+    for fund in 0..limited_funds { campus.take_steps(edit model, setting(fund, limits[fund])) }
+    campus.take_steps(edit model, [:run, :score(0, 3, 4)])
+    campus.take_steps(edit model, actions)
 
     Books { funds, eligible_by_fund, .. } = shown_books()
     for student in campus.students { _ = student.correct(`{"withdrawn":true}`) }
@@ -637,14 +640,10 @@ test "a conflict that's on record before a run's awards are, comes before that r
 type Picks = List<Pick> where 1 <= it.size <= 20
 
 // If an answer got in first, the run would start again, and so could be kept from ever finishing.
-test "answers wait for a run that's under way, however long it takes, and none is lost" (
-  picks: Picks,
-) {
-  set_time_limit(5m)
-  seconds = each(3, 280)
+fn expect_answers_to_wait(seconds: Int, picks: Picks) {
   with_server(() => {
     var (campus, model) = open_campus()
-    campus.play(edit model, [:run, :apply(4), :score(0, 3, 4), :score(0, 4, 3)])
+    campus.take_steps(edit model, [:run, :apply(4), :score(0, 3, 4), :score(0, 4, 3)])
 
     // Each award has one answer, however often it's sent, so their order doesn't matter.
     answers: List<Action> = picks.map(pick => {
@@ -664,4 +663,14 @@ test "answers wait for a run that's under way, however long it takes, and none i
 
     expect campus.is_explained_by(model, [:run] + answers, [matched] + answered, shown_books())
   })
+}
+
+test "answers wait for a run that's under way, and none is lost" (picks: Picks) {
+  set_time_limit(5m)
+  expect_answers_to_wait(3, picks)
+}
+
+test "answers wait for a run that takes nearly all of its time" {
+  set_time_limit(5m)
+  expect_answers_to_wait(280, [each(0, 1, 2), 0, 1, 2, 3, 4, 5, 6, 7, 8, 9, 10, 11, 12, 13, 14, 15])
 }
