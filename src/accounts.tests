@@ -28,6 +28,18 @@ test "a new token ends the last one" {
   })
 }
 
+test "a token that's asked for again with the same key is a new one" {
+  with_server(() => {
+    ann = helpers.three_fund_round().ann
+    officer = admin().with_header("idempotency-key", "a token for Ann")
+    path = "/accounts/{ann.id}/token"
+    (first, second) = (officer.post(path, ""), officer.post(path, ""))
+    expect first.status() == 201 and second.status() == 201
+    expect with_token("ann", first.text_at("token")).get("/awards").status() == 401
+    expect with_token("ann", second.text_at("token")).get("/awards").status() == 200
+  })
+}
+
 test "whoever has an old token can't use it to undo its replacement" {
   with_server(() => {
     olga = helpers.add_account("olga", "officer")

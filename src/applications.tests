@@ -26,3 +26,15 @@ test "the committee reads every application, and a student only their own" {
     expect bo.client.get("/applications").int_at("items.size") == 0
   })
 }
+
+test "a statement has up to 10,000 characters, and applying again doesn't replace it" {
+  with_server(() => {
+    _ = helpers.three_fund_round()
+    di = enroll("di").client
+    statuses = ["a".repeat(10_001), "first", "second"].map(
+      text => di.post("/applications", "\{\"statement\":\"{text}\"}").status()
+    )
+    expect statuses == [400, 201, 409]
+    expect di.get("/applications").text_at("items.0.statement") == "first"
+  })
+}

@@ -2,8 +2,8 @@ import keys
 import tasks
 import server/scenarios
 import ./helpers {
-  Person, add_account, add_fund, admin, awards, balance, enroll, race, refusal_of, run_match,
-  test_keys, with_server,
+  Person, ThreeFundRound, is_last, lines_of, three_fund_round, add_account, add_fund, admin, awards,
+  balance, enroll, race, refusal_of, run_match, test_keys, with_server,
 }
 
 with scenarios, Keys, keys.KeyChecks = test_keys()
@@ -77,6 +77,22 @@ test "only a student answers their awards, and only they and officers see them" 
     expect mia.client.get("/awards").status() == 403
     expect admin().get("/awards?fund_id=2").int_at("items.0.id") == second
     expect admin().get("/awards?student_id={bo.id}").int_at("items.size") == 0
+  })
+}
+
+test "a list of awards can be narrowed by student and fund together, and is paged as narrowed" {
+  with_server(() => {
+    ThreeFundRound { ann, bo, cy, .. } = three_fund_round()
+    shown = ["student_id", "fund_id", "amount"]
+    expect lines_of(admin().get("/awards?student_id={bo.id}&fund_id=2"), shown)
+      == ["{bo.id} 2 500.00"]
+    expect lines_of(admin().get("/awards?student_id={cy.id}&fund_id=2"), shown) == []
+    expect lines_of(ann.client.get("/awards?fund_id=2"), shown) == ["{ann.id} 2 2000.00"]
+
+    page = admin().get("/awards?fund_id=1&limit=2")
+    expect lines_of(page, shown) == ["{ann.id} 1 1000.00", "{bo.id} 1 1000.00"]
+    last = admin().get("/awards?fund_id=1&limit=2&after={page.text_at("next")}")
+    expect lines_of(last, shown) == ["{cy.id} 1 1000.00"] and is_last(last)
   })
 }
 

@@ -1,6 +1,7 @@
+import json
 import keys
 import server/scenarios
-import ./helpers { admin, test_keys, with_server }
+import ./helpers { admin, test_keys, three_fund_round, with_server }
 
 with scenarios, Keys, keys.KeyChecks = test_keys()
 
@@ -45,6 +46,34 @@ test "only officers see or change funds" {
       expect person.client.patch("/funds/{id}", `{"donated":99}`).status() == 403
       expect person.client.post("/funds", `{"name":"a","donated":1,"restrictions":{}}`).status()
         == 403
+    }
+  })
+}
+
+test "a fund that's sent again with its key is added once, and the key can't add another" {
+  with_server(() => {
+    _ = three_fund_round()
+    officer = admin().with_header("idempotency-key", "a gift")
+    for _ in 0..2 {
+      added = officer.post("/funds", `{"name":"Gift","donated":100,"restrictions":{}}`)
+      expect added.status() == 201 and added.int_at("id") == 4
+    }
+
+    other = officer.post("/funds", `{"name":"Gift","donated":200,"restrictions":{}}`)
+    expect other.status() == 409 and other.text_at("code") == "key_reused"
+    expect admin().get("/funds/5").status() == 404
+  })
+}
+
+test "a fund lists up to 200 majors and 200 counties" {
+  with_server(() => {
+    _ = three_fund_round()
+    for kind in ["majors", "counties"] {
+      for (count, status) in [(201, 400), (200, 200)] {
+        labels = json.encode(List.filled_by(count, i => "label {i}"))
+        change = "\{\"restrictions\":\{\"{kind}\":{labels}}}"
+        expect admin().patch("/funds/3", change).status() == status
+      }
     }
   })
 }

@@ -128,6 +128,27 @@ pub fn awards() -> List<Text> {
     .map(row => row[0] else panic("none of its parts can be null"))
 }
 
+// Each item of a page, as if it were a reply by itself.
+pub fn items_of(page: Reply) -> List<Reply> {
+  List.filled_by(page.int_at("items.size"), i => Reply { ..page, body: page.json_at("items.{i}") })
+}
+
+// Has a line for each item of a page, with these of its members. A name or a stage is shown as its
+// text, and any other as its JSON.
+pub fn lines_of(page: Reply, members: [Str]) -> List<Text> {
+  items_of(page).map(
+    item => members
+      .map(member => if member is "name" | "stage" {
+        item.text_at(member)
+      } else {
+        item.json_at(member)
+      })
+      .join(" ")
+  )
+}
+
+pub fn is_last(page: Reply) -> Bool { not page.contains(`"next"`) }
+
 // Each line has a student's name, their unmet need and their stage.
 pub fn eligible_for(fund_id: Int) -> List<Text> {
   listed = admin().get("/funds/{fund_id}/eligible-students")
@@ -146,4 +167,19 @@ pub fn small_round() -> SmallRound {
     ["ann", "bo", "cy", "di"].map(name => enroll(name, cost: "3000")) else panic("there are four")
   _ = [max.score(ann.apply(), 90), max.score(bo.apply(), 80), max.score(cy.apply(), 70)]
   SmallRound { max, ann, bo, cy, fund: add_fund("6000") }
+}
+
+pub data ThreeFundRound { max: Person, ann: Person, bo: Person, cy: Person }
+
+// Max has scored Ann, Bo and Cy in that order, and each has a cap of 3000. A run has offered each
+// 1000 from fund 1, which is its `max_award` and leaves it 1500. It has emptied fund 2, with 2000
+// for Ann and 500 for Bo. Nobody qualifies for the 700 in fund 3.
+pub fn three_fund_round() -> ThreeFundRound {
+  max = add_account("max", "committee")
+  (ann, bo, cy) = (enroll("ann", "3000"), enroll("bo", "3000"), enroll("cy", "3000"))
+  _ = [max.score(ann.apply(), 90), max.score(bo.apply(), 80), max.score(cy.apply(), 70)]
+  _ = admin().patch("/funds/{add_fund("4500")}", `{"max_award":1000}`)
+  _ = [add_fund("2500"), add_fund("700", `{"majors":["law"]}`)]
+  expect run_match().body == `{"offers":5,"total":5500.00,"unscored":0}`
+  ThreeFundRound { max, ann, bo, cy }
 }

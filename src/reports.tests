@@ -1,8 +1,8 @@
 import keys
 import server/scenarios
 import ./helpers {
-  SmallRound, add_account, add_fund, admin, eligible_for, enroll, run_match, small_round, test_keys,
-  with_server,
+  SmallRound, awards, is_last, lines_of, three_fund_round, add_account, add_fund, admin,
+  eligible_for, enroll, run_match, small_round, test_keys, with_server,
 }
 
 with scenarios, Keys, keys.KeyChecks = test_keys()
@@ -93,5 +93,39 @@ test "nobody is ready for an empty fund, until money comes back to it" {
     _ = [admin().patch("/funds/{fund}", `{"min_award":null}`), bo.answer(bo.award(1), "decline")]
     expect eligible_for(fund)
       == ["bo 3000.00 declined", "cy 3000.00 ready", "di 3000.00 not_applied"]
+  })
+}
+
+test "both reports are paged, with 1 to 200 items to a page" {
+  (path, shown, first_line, last_line) = each(
+    ("/unspent-funds", "id balance", "1 1500.00", "3 700.00"),
+    (
+      "/funds/2/eligible-students",
+      "name unmet_need stage",
+      "bo 1500.00 fund_empty",
+      "cy 2000.00 fund_empty",
+    ),
+  )
+  with_server(() => {
+    _ = three_fund_round()
+    first = admin().get("{path}?limit=1")
+    last = admin().get("{path}?limit=1&after={first.text_at("next")}")
+    expect lines_of(first, shown.words().list()) == [first_line]
+    expect lines_of(last, shown.words().list()) == [last_line] and is_last(last)
+    for limit in [0, 201] { expect admin().get("{path}?limit={limit}").status() == 400 }
+  })
+}
+
+test "a student who declined is still listed after a new gift, and is offered none of it" {
+  with_server(() => {
+    bo = three_fund_round().bo
+    expect bo.answer(bo.award(2), "decline").json_at("amount") == "500.00"
+    expect admin().patch("/funds/2", `{"donated":10000}`).status() == 200
+    expect run_match().body == `{"offers":1,"total":2000.00,"unscored":0}`
+    expect awards().last() == "cy 2 2000.00"
+
+    fund = admin().get("/funds/2")
+    expect fund.json_at("balance") == "6000.00" and fund.int_at("recipients") == 2
+    expect eligible_for(2) == ["bo 2000.00 declined"]
   })
 }

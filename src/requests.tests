@@ -4,7 +4,8 @@ import keys
 import server/scenarios { Reply, TestClient, anonymous }
 import server/test_db
 import ./helpers {
-  SmallRound, admin, awards, enroll, run_match, small_round, test_keys, with_server,
+  SmallRound, three_fund_round, admin, awards, enroll, run_match, small_round, test_keys,
+  with_server,
 }
 
 with scenarios, Keys, keys.KeyChecks = test_keys()
@@ -58,6 +59,23 @@ test "a list refuses a filter that it doesn't have, or an empty one" {
     first = admin().get("/applications?has_award=true&limit=1&after=")
     expect first.text_at("items.0.name") == "ann" and first.text_at("next") != ""
     expect anonymous().get("/healthz?x=1").status() == 200
+  })
+}
+
+test "only an officers' route refuses another role before it refuses a body or a query" {
+  with_server(() => {
+    member = three_fund_round().max.client
+    expect member.post("/matching?dry_run=true", "").status() == 403
+    expect member.post("/matching", `{"dry_run": true}`).status() == 403
+    expect member.get("/awards").status() == 403 and member.get("/awards?x=1").status() == 400
+  })
+}
+
+test "a body is refused even if the row doesn't exist" {
+  with_server(() => {
+    _ = three_fund_round()
+    expect admin().post("/awards/999/revoke", "").status() == 404
+    expect admin().post("/awards/999/revoke", `{"amount": 1}`).status() == 400
   })
 }
 

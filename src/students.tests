@@ -35,3 +35,12 @@ test "a student reads only their own record, and the committee reads none" {
     expect helpers.add_account("max", "committee").client.get("/students").status() == 403
   })
 }
+
+test "a name has up to 200 characters" {
+  with_server(() => {
+    ann = helpers.three_fund_round().ann
+    for (size, status) in [(201, 400), (200, 200)] {
+      expect ann.correct("\{\"name\":\"{"a".repeat(size)}\"}").status() == status
+    }
+  })
+}
