@@ -258,7 +258,11 @@ Awards is tables.Shared {
 pub fn awards(_: Officer) -> Table<Awards> { Awards.rows() }
 
 // Those that are offered or accepted. An offer holds its money until it's declined or revoked.
-pub fn standing_awards(_: Officer) -> sql.Rows<Awards> { Awards.rows().read_only().where("stands") }
+fn standing(awards: sql.Rows<Awards>) -> sql.Rows<Awards> { awards.where("stands") }
+
+pub fn standing_awards(_: Officer) -> sql.Rows<Awards> { standing(Awards.rows().read_only()) }
+
+pub fn standing_awards_seen_by(user: User) -> sql.Rows<Awards> { standing(awards_seen_by(user)) }
 
 pub fn own_awards(student: Student) -> Table<Awards> {
   Awards.rows().restrict_to("student_id = {student.id}")

@@ -16,6 +16,9 @@ pub fn add_routes(edit router: access.Router) {
   router.change("POST /applications", apply)
 }
 
+// What anyone who sees an application is shown.
+data Summary is Row { id: Int, student_id: Int, name: Text, major: Text, statement: Text }
+
 // The two amounts are left out for a caller who doesn't see finances.
 data Listed is Json, Row {
   id: Int,
@@ -44,10 +47,10 @@ fn list_applications(user: User, filter: Filter, paging: Paging) -> Page<Listed>
   db.page<Listed>(rows, "id", paging.page())
 }
 
-fn without_totals(user: User) -> sql.Rows<Listed> {
+fn summaries(user: User) -> sql.Rows<Summary> {
   """
     select application.id, application.student_id, applicant.name, applicant.major,
-      application.statement, null::numeric as awarded, null::numeric as unmet_need
+      application.statement
     from {access.applications_seen_by(user)}
     join {access.applicant_names()} applicant on applicant.id = application.student_id
     """
@@ -55,11 +58,16 @@ fn without_totals(user: User) -> sql.Rows<Listed> {
 
 fn with_totals(user: User) -> sql.Rows<Listed> {
   """
-    select application.id, application.student_id, applicant.name, applicant.major,
-      application.statement, total.awarded, total.unmet_need
-    from {access.applications_seen_by(user)}
-    join {access.applicant_names()} applicant on applicant.id = application.student_id
-    join {ledger.totals(user)} total on total.student_id = application.student_id
+    select summary.*, holding.awarded, holding.unmet_need from {summaries(user)} summary
+    join {ledger.holdings_seen_by(user)} holding on holding.id = summary.student_id
+    """
+}
+
+// This is a statement of its own, so that the committee's list never reads anyone's finances.
+fn without_totals(user: User) -> sql.Rows<Listed> {
+  """
+    select summary.*, null::numeric as awarded, null::numeric as unmet_need
+    from {summaries(user)} summary
     """
 }
 

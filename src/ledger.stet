@@ -3,7 +3,7 @@
 import json { Json }
 import sql { Row }
 import server/row_ids { Id }
-import ./access { Funds, Officer, User }
+import ./access { Awards, Funds, Officer, Students, User }
 import ./money { Usd }
 import ./restrictions { Profile, Restrictions }
 
@@ -45,38 +45,35 @@ pub fn shares(officer: Officer) -> sql.Rows<Share> {
     """
 }
 
-pub data Need {
-  id: Int,
-  name: Text,
-  profile: Profile,
-  unmet_need: Usd,
-  declined_fund_ids: List<Int>,
+pub data Holding { id: Int, name: Text, profile: Profile, awarded: Usd, unmet_need: Usd }
+pub Holding is Row
+
+// What each of `students` holds from all funds, and how far that is below their cap.
+fn holdings(students: sql.Rows<Students>, standing: sql.Rows<Awards>) -> sql.Rows<Holding> {
+  """
+    select student.id, student.name, student.major, student.county, student.gpa, held.awarded,
+      student.need_cap - held.awarded as unmet_need
+    from {students}
+    cross join lateral (select coalesce(sum(award.amount), 0) as awarded from {standing}
+      where award.student_id = student.id) held
+    """
 }
 
+// Has a row for each student whose finances the caller sees, even one who has withdrawn. It fails
+// with 403 for the committee.
+pub fn holdings_seen_by(user: User) -> sql.Rows<Holding> {
+  holdings(access.students_seen_by(user), access.standing_awards_seen_by(user))
+}
+
+pub data Need { holding: Holding, declined_fund_ids: List<Int> }
 pub Need is Row
 
 // Has a row for each student who's still in the round.
 pub fn needs(officer: Officer) -> sql.Rows<Need> {
   """
-    select id, name, major, county, gpa,
-      need_cap - (select coalesce(sum(award.amount), 0) from {access.standing_awards(officer)}
-        where award.student_id = student.id) as unmet_need,
+    select holding.*,
       array(select award.fund_id from {access.awards(officer)}
-        where award.student_id = student.id and award.status = 'declined') as declined_fund_ids
-    from {access.students_in_round(officer)}
-    """
-}
-
-pub data Total { student_id: Int, awarded: Usd, unmet_need: Usd }
-pub Total is Row
-
-// Has a row for each student whose finances the caller sees, even one who has withdrawn. It fails
-// with 403 for the committee.
-pub fn totals(user: User) -> sql.Rows<Total> {
-  """
-    select student.id as student_id, held.awarded, student.need_cap - held.awarded as unmet_need
-    from {access.students_seen_by(user)}
-    cross join lateral (select coalesce(sum(award.amount), 0) as awarded
-      from {access.awards_seen_by(user)} where award.student_id = student.id and award.stands) held
+        where award.student_id = holding.id and award.status = 'declined') as declined_fund_ids
+    from {holdings(access.students_in_round(officer), access.standing_awards(officer))} holding
     """
 }

@@ -66,15 +66,15 @@ fn list_eligible_students(
 
   // Each student's rows have to be found by their id. For an `exists`, Postgres would read
   // everyone's for each page, and without the `+ 0` it may read all of the fund's awards for each
-  // student.
+  // student. A student has one share at most, and `max` gives a row even if they have none.
   rows: sql.Rows<Eligible> = """
     select need.id as student_id, need.name, need.unmet_need,
       case
         when {id} = any(need.declined_fund_ids) then 'declined'
         when (select true from {access.tallies(officer)} where tally.student_id = need.id)
           then (select {stage_once_scored(fund)}
-            from (select coalesce(sum(award.amount), 0) as share from {access.standing_awards(officer)}
-              where award.student_id = need.id and award.fund_id + 0 = {id}) held)
+            from (select coalesce(max(share.amount), 0) as share from {ledger.shares(officer)} share
+              where share.student_id = need.id and share.fund_id + 0 = {id}) held)
         when (select true from {access.applications(officer)}
           where application.student_id = need.id) then 'not_scored'
         else 'not_applied'
