@@ -1,7 +1,10 @@
 // The list of applications shows what each applicant has been awarded, and can be narrowed by it.
 import keys
 import server/scenarios { Reply, TestClient }
-import ./helpers { Person, add_account, add_fund, admin, enroll, run_match, test_keys, with_server }
+import ./helpers {
+  Person, is_last, lines_of, add_account, add_fund, admin, enroll, run_match, test_keys,
+  with_server,
+}
 
 with scenarios, Keys, keys.KeyChecks = test_keys()
 
@@ -24,24 +27,15 @@ fn matched_round() -> Round {
 }
 
 // Each line has an applicant's name, what they've been awarded and their unmet need.
-fn lines_of(page: Reply) -> List<Text> {
-  List.filled_by(page.int_at("items.size"), i => {
-    name = page.text_at("items.{i}.name")
-    "{name} {page.json_at("items.{i}.awarded")} {page.json_at("items.{i}.unmet_need")}"
-  })
-}
+fn totals_in(page: Reply) -> List<Text> { lines_of(page, ["name", "awarded", "unmet_need"]) }
 
-fn listed(reader: TestClient) -> List<Text> { lines_of(reader.get("/applications")) }
-
-fn names_in(page: Reply) -> List<Text> {
-  List.filled_by(page.int_at("items.size"), i => page.text_at("items.{i}.name"))
-}
+fn listed(reader: TestClient) -> List<Text> { totals_in(reader.get("/applications")) }
 
 // The names of those who have an award, and of those who don't.
 fn narrowed(reader: TestClient) -> (Text, Text) {
   (
-    names_in(reader.get("/applications?has_award=true")).join(" "),
-    names_in(reader.get("/applications?has_award=false")).join(" "),
+    lines_of(reader.get("/applications?has_award=true"), ["name"]).join(" "),
+    lines_of(reader.get("/applications?has_award=false"), ["name"]).join(" "),
   )
 }
 
@@ -65,7 +59,7 @@ test "a student sees their own figures alone" {
   with_server(() => {
     bo = matched_round().bo.client
     expect listed(bo) == ["bo 2500.50 499.50"]
-    expect lines_of(bo.get("/applications?has_award=true")) == ["bo 2500.50 499.50"]
+    expect totals_in(bo.get("/applications?has_award=true")) == ["bo 2500.50 499.50"]
     expect narrowed(bo) == ("bo", "")
   })
 }
@@ -154,8 +148,8 @@ test "a narrowed list has 200 matching applications to a page" {
       expected = List.filled_by(225, i => "{start + 2 * i} {figures}")
       first = admin().get("/applications?has_award={has_award}")
       last = admin().get("/applications?has_award={has_award}&after={first.text_at("next")}")
-      expect lines_of(first) == expected[..200]
-      expect lines_of(last) == expected[200..] and not last.contains(`"next"`)
+      expect totals_in(first) == expected[..200]
+      expect totals_in(last) == expected[200..] and is_last(last)
     }
   })
 }

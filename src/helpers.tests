@@ -151,11 +151,7 @@ pub fn is_last(page: Reply) -> Bool { not page.contains(`"next"`) }
 
 // Each line has a student's name, their unmet need and their stage.
 pub fn eligible_for(fund_id: Int) -> List<Text> {
-  listed = admin().get("/funds/{fund_id}/eligible-students")
-  List.filled_by(listed.int_at("items.size"), i => {
-    name = listed.text_at("items.{i}.name")
-    "{name} {listed.json_at("items.{i}.unmet_need")} {listed.text_at("items.{i}.stage")}"
-  })
+  lines_of(admin().get("/funds/{fund_id}/eligible-students"), ["name", "unmet_need", "stage"])
 }
 
 pub data SmallRound { max: Person, ann: Person, bo: Person, cy: Person, fund: Int }

@@ -4,7 +4,7 @@ import server/scenarios { Reply }
 import server/test_db
 import ./database
 import ./helpers {
-  Person, add_account, add_fund, admin, awards, eligible_for, enroll, race, run_match, test_keys,
+  Person, add_account, add_fund, admin, awards, lines_of, enroll, race, run_match, test_keys,
   with_server,
 }
 import ./main
@@ -107,7 +107,7 @@ fn shown(fund: Int, member: Str) -> Text { admin().get("/funds/{fund}").json_at(
 
 // Each eligible student's name and stage.
 fn stages(fund: Int) -> Text {
-  eligible_for(fund).map(line => "{line.cut(' ').0} {line.words().last() else ""}").join(", ")
+  lines_of(admin().get("/funds/{fund}/eligible-students"), ["name", "stage"]).join(", ")
 }
 
 test "a fund is spread over several students, and keeps what's too little to offer" {

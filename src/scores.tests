@@ -4,7 +4,8 @@ import server/scenarios { Reply }
 import server/test_db
 import ./database
 import ./helpers {
-  SmallRound, add_account, admin, enroll, signed_in, small_round, test_keys, with_server,
+  SmallRound, is_last, items_of, lines_of, add_account, admin, enroll, signed_in, small_round,
+  test_keys, with_server,
 }
 import ./main
 
@@ -62,25 +63,21 @@ fn score_four_applicants() {
   }
 }
 
-fn rows_of(page: Reply) -> List<Text> {
-  List.filled_by(page.int_at("items.size"), i => page.json_at("items.{i}"))
-}
-
 test "pages of any size add up to the whole list, even by an earlier release's cursors" {
   (path, limit, is_bare) = (each("/scores", "/ranking"), each(1..=4), each(false, true))
   with_server(() => {
     score_four_applicants()
     var page = admin().get("{path}?limit={limit}")
-    var rows = rows_of(page)
-    while page.contains(`"next"`) {
+    var items = items_of(page)
+    while not is_last(page) {
       expect page.int_at("items.size") == limit
       next = page.text_at("next")
       after = if is_bare { next.cut('.').1 else next } else { next }
       page = admin().get("{path}?limit={limit}&after={after}")
-      rows.append(rows_of(page))
+      items.append(items_of(page))
     }
 
-    expect rows == rows_of(admin().get(path))
+    expect items.map(item => item.body) == items_of(admin().get(path)).map(item => item.body)
   })
 }
 
@@ -110,11 +107,7 @@ test "a next that's damaged, or is another list's, is refused" {
 
 // Each line has an applicant's place, their application's id, their mean and how many scored them.
 fn places_in(page: Reply) -> List<Text> {
-  List.filled_by(page.int_at("items.size"), i => {
-    ["place", "application_id", "score", "scored_by"]
-      .map(name => page.json_at("items.{i}.{name}"))
-      .join(" ")
-  })
+  lines_of(page, ["place", "application_id", "score", "scored_by"])
 }
 
 test "a later page of the ranking has the places as they then stand" {
