@@ -1,6 +1,6 @@
 import keys
 import server/scenarios
-import ./helpers { add_account, add_fund, enroll, refusal_of, run_match, test_keys, with_server }
+import ./helpers { add_account, add_fund, enroll, run_match, save_rows, test_keys, with_server }
 
 with scenarios, Keys, keys.KeyChecks = test_keys()
 
@@ -14,11 +14,10 @@ test "awards that were numbered from one counter keep their ids, and no new one 
   with_server(() => {
     (ann, bo, fund) = (enroll("ann"), enroll("bo"), add_fund("5000"))
     _ = [add_account("max", "committee").score(ann.apply(), 50).status(), bo.apply()]
-    expect refusal_of("""
+    save_rows("""
       insert into award (id, student_id, fund_id, amount)
       values (1, {ann.id}, {fund}, 10), ({ann.award(1)}, {bo.id}, {fund}, 10)
       """)
-      == "it was saved"
 
     expect run_match().int_at("offers") == 1
     expect ann.answer(1, "accept").json_at("amount") == "10.00"

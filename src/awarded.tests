@@ -2,26 +2,24 @@
 import keys
 import server/scenarios { Reply, TestClient }
 import ./helpers {
-  Person, is_last, lines_of, add_account, add_fund, admin, enroll, run_match, test_keys,
-  with_server,
+  Round, add_account, add_fund, admin, correct_fund, enroll, is_last, lines_of, run_match,
+  test_keys, with_server,
 }
 
 with scenarios, Keys, keys.KeyChecks = test_keys()
 
-data Round { ann: Person, bo: Person, cy: Person, max: Person }
-
 // Each student has a cap of 3000. Matching offers Ann 2000 and 1000, and Bo 2000 and 500.50.
-fn scored_round() -> Round {
+fn unmatched_round() -> Round {
   (ann, bo, cy) = (enroll("ann", "3000"), enroll("bo", "4000", "1000"), enroll("cy", "3000"))
   max = add_account("max", "committee")
   _ = [max.score(ann.apply(), 90), max.score(bo.apply(), 80), max.score(cy.apply(), 70)]
-  _ = admin().patch("/funds/{add_fund("4000")}", `{"max_award":2000}`)
+  _ = correct_fund(add_fund("4000"), `{"max_award":2000}`)
   _ = add_fund("1500.50")
   Round { ann, bo, cy, max }
 }
 
 fn matched_round() -> Round {
-  round = scored_round()
+  round = unmatched_round()
   expect run_match().body == `{"offers":4,"total":5500.50,"unscored":0}`
   round
 }
@@ -41,7 +39,7 @@ fn narrowed(reader: TestClient) -> (Text, Text) {
 
 test "before matching, nobody has been awarded anything" {
   with_server(() => {
-    _ = scored_round()
+    _ = unmatched_round()
     expect listed(admin()) == ["ann 0.00 3000.00", "bo 0.00 3000.00", "cy 0.00 3000.00"]
     expect narrowed(admin()) == ("", "ann bo cy")
   })

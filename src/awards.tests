@@ -2,8 +2,8 @@ import keys
 import tasks
 import server/scenarios
 import ./helpers {
-  Person, ThreeFundRound, is_last, lines_of, three_fund_round, add_account, add_fund, admin, awards,
-  balance, enroll, race, refusal_of, run_match, test_keys, with_server,
+  Person, Round, add_account, add_fund, admin, awards, balance, enroll, is_last, lines_of, race,
+  refusal_of, run_match, test_keys, three_fund_round, with_server,
 }
 
 with scenarios, Keys, keys.KeyChecks = test_keys()
@@ -82,7 +82,7 @@ test "only a student answers their awards, and only they and officers see them" 
 
 test "a list of awards can be narrowed by student and fund together, and is paged as narrowed" {
   with_server(() => {
-    ThreeFundRound { ann, bo, cy, .. } = three_fund_round()
+    Round { ann, bo, cy, .. } = three_fund_round()
     shown = ["student_id", "fund_id", "amount"]
     expect lines_of(admin().get("/awards?student_id={bo.id}&fund_id=2"), shown)
       == ["{bo.id} 2 500.00"]

@@ -5,8 +5,8 @@ import json { Json }
 import keys
 import server/scenarios
 import ./helpers {
-  Person, add_account, add_fund, admin, awards, enroll, refusal_of, run_match, test_keys,
-  with_server,
+  Person, add_account, add_fund, admin, awards, correct_fund, enroll, new_award, refusal_of,
+  run_match, save_rows, test_keys, with_server,
 }
 import ./restrictions { Gpa, Label, Profile, Typed, stored_label }
 
@@ -36,12 +36,12 @@ fn expect_one_answer(details: Details, all_asked: [Typed]) {
     expect admin().get("/funds/{fund}/eligible-students").int_at("items.size")
       == if is_eligible { 1 } else { 0 }
 
-    outcome =
-      refusal_of("insert into award (student_id, fund_id, amount) values ({ann.id}, {fund}, 1)")
-    expect outcome.contains(if is_eligible { "it was saved" } else { "restrictions" })
     if is_eligible {
+      save_rows(new_award(ann, fund, 1))
       expected.push("ann {fund} 1.00")
       matched.push("ann {fund} 2.00")
+    } else {
+      expect refusal_of(new_award(ann, fund, 1)).contains("restrictions")
     }
   }
 
@@ -103,10 +103,7 @@ test "matching, the database and the report agree on awkward labels" {
 fn expect_nul_refused(label: Label) {
   quoted = json.quote(label)
   expect admin().patch("/students/{enroll("ann").id}", "\{\"major\":{quoted}}").status() == 400
-  expect admin()
-      .patch("/funds/{add_fund("1")}", "\{\"restrictions\":\{\"majors\":[{quoted}]}}")
-      .status()
-    == 400
+  expect correct_fund(add_fund("1"), "\{\"restrictions\":\{\"majors\":[{quoted}]}}").status() == 400
 }
 
 test "a label with a NUL is refused" { with_server(() => expect_nul_refused("a\x00")) }

@@ -1,7 +1,7 @@
 import json
 import keys
 import server/scenarios
-import ./helpers { admin, test_keys, three_fund_round, with_server }
+import ./helpers { admin, correct_fund, test_keys, three_fund_round, with_server }
 
 with scenarios, Keys, keys.KeyChecks = test_keys()
 
@@ -11,11 +11,11 @@ test "an officer records a fund, and corrects part of it" {
     expect admin().get("/funds/{id}").json_at("donated") == "1000.50"
     expect admin().get("/funds").text_at("items.0.restrictions.majors.0") == "nursing"
 
-    changed = admin().patch("/funds/{id}", `{"donated":2000,"restrictions":{"counties":["KERN"]}}`)
+    changed = correct_fund(id, `{"donated":2000,"restrictions":{"counties":["KERN"]}}`)
     expect changed.json_at("donated") == "2000.00"
     expect changed.json_at("restrictions")
       == `{"majors":["nursing"],"counties":["kern"],"min_gpa":3.00}`
-    expect admin().patch("/funds/99", "\{}").status() == 404
+    expect correct_fund(99, "\{}").status() == 404
   })
 }
 
@@ -72,7 +72,7 @@ test "a fund lists up to 200 majors and 200 counties" {
       for (count, status) in [(201, 400), (200, 200)] {
         labels = json.encode(List.filled_by(count, i => "label {i}"))
         change = "\{\"restrictions\":\{\"{kind}\":{labels}}}"
-        expect admin().patch("/funds/3", change).status() == status
+        expect correct_fund(3, change).status() == status
       }
     }
   })

@@ -41,6 +41,9 @@ pub fn add_fund(donated: Str, restrictions: Str = "\{}") -> Int {
   admin().post("/funds", body).int_at("id")
 }
 
+// An officer corrects a fund.
+pub fn correct_fund(id: Int, change: Str) -> Reply { admin().patch("/funds/{id}", change) }
+
 pub fn enroll(
   name: Str,
   cost: Str = "1000",
@@ -77,13 +80,21 @@ pub fn Person.answer(self, award_id: Int, verb: Str) -> Reply {
   @client.post("/awards/{award_id}/{verb}", "")
 }
 
-// Sends a write straight to the database, as a faulty route might. Returns why it was refused.
-pub fn refusal_of(statement: sql.Statement) -> Text {
+// Sends a write straight to the database, past every route.
+pub fn save_rows(statement: sql.Statement) {
   with db.Pool = db.new_pool(), Db = test_db.of_scene() {
-    db.transaction(tx => tx.execute(statement)) catch e { return "{e.detail()}" }
+    _ = db.transaction(tx => tx.execute(statement))
   }
+}
 
-  "it was saved"
+// Why the database refuses a write that a faulty route might send. The test fails if it's saved.
+pub fn refusal_of(statement: sql.Statement) -> Text {
+  save_rows(statement) catch e { return "{e.detail()}" }
+  panic("the database saved it")
+}
+
+pub fn new_award(student: Person, fund_id: Int, dollars: Int) -> sql.Statement {
+  "insert into award (student_id, fund_id, amount) values ({student.id}, {fund_id}, {dollars})"
 }
 
 pub fn run_match() -> Reply { admin().post("/matching", "") }
@@ -165,17 +176,17 @@ pub fn small_round() -> SmallRound {
   SmallRound { max, ann, bo, cy, fund: add_fund("6000") }
 }
 
-pub data ThreeFundRound { max: Person, ann: Person, bo: Person, cy: Person }
+pub data Round { max: Person, ann: Person, bo: Person, cy: Person }
 
 // Max has scored Ann, Bo and Cy in that order, and each has a cap of 3000. A run has offered each
 // 1000 from fund 1, which is its `max_award` and leaves it 1500. It has emptied fund 2, with 2000
 // for Ann and 500 for Bo. Nobody qualifies for the 700 in fund 3.
-pub fn three_fund_round() -> ThreeFundRound {
+pub fn three_fund_round() -> Round {
   max = add_account("max", "committee")
   (ann, bo, cy) = (enroll("ann", "3000"), enroll("bo", "3000"), enroll("cy", "3000"))
   _ = [max.score(ann.apply(), 90), max.score(bo.apply(), 80), max.score(cy.apply(), 70)]
-  _ = admin().patch("/funds/{add_fund("4500")}", `{"max_award":1000}`)
+  _ = correct_fund(add_fund("4500"), `{"max_award":1000}`)
   _ = [add_fund("2500"), add_fund("700", `{"majors":["law"]}`)]
   expect run_match().body == `{"offers":5,"total":5500.00,"unscored":0}`
-  ThreeFundRound { max, ann, bo, cy }
+  Round { max, ann, bo, cy }
 }

@@ -4,8 +4,8 @@ import server/scenarios { Reply }
 import server/test_db
 import ./database
 import ./helpers {
-  Person, add_account, add_fund, admin, awards, lines_of, enroll, race, run_match, test_keys,
-  with_server,
+  Person, add_account, add_fund, admin, awards, correct_fund, enroll, lines_of, race, run_match,
+  test_keys, with_server,
 }
 import ./main
 
@@ -17,8 +17,6 @@ fn post_fund(donated: Str, limits: Str) -> Reply {
 }
 
 fn add_limited_fund(donated: Str, limits: Str) -> Int { post_fund(donated, limits).int_at("id") }
-
-fn correct_fund(id: Int, members: Str) -> Reply { admin().patch("/funds/{id}", "\{{members}}") }
 
 // The members of a fund from its `donated` to its `recipients`.
 fn figures_in(fund: Str) -> Text {
@@ -35,14 +33,14 @@ test "a fund shows the limits that it has, a correction keeps them, and null lif
     expect figures_in(added.body)
       == `900.00,"max_award":500.00,"min_award":500.00,"max_recipients":1000000,"balance":900.00,"recipients":0`
     expect admin().get("/funds/{id}").body == added.body
-    expect correct_fund(id, `"name":"Gift"`).body == added.body
+    expect correct_fund(id, `{"name":"Gift"}`).body == added.body
     for list in ["/funds", "/unspent-funds"] {
       expect admin().get(list).json_at("items.0") == added.body
     }
 
-    expect figures_in(correct_fund(id, `"min_award":null,"max_recipients":1`).body)
+    expect figures_in(correct_fund(id, `{"min_award":null,"max_recipients":1}`).body)
       == `900.00,"max_award":500.00,"max_recipients":1,"balance":900.00,"recipients":0`
-    expect figures_in(correct_fund(id, `"max_award":null,"max_recipients":null`).body)
+    expect figures_in(correct_fund(id, `{"max_award":null,"max_recipients":null}`).body)
       == `900.00,"balance":900.00,"recipients":0`
     expect figures_in(post_fund("1", `"max_award":null,"min_award":0.01`).body)
       == `1.00,"min_award":0.01,"balance":1.00,"recipients":0`
@@ -67,15 +65,16 @@ test "a bad limit is refused, and so is a minimum that would end up above the ma
       `"min_award":600,"max_award":500`,
       `"recipients":1`,
     ] {
-      expect post_fund("900", limits).status() == 400 and correct_fund(id, limits).status() == 400
+      expect post_fund("900", limits).status() == 400
+        and correct_fund(id, "\{{limits}}").status() == 400
     }
 
-    refused = correct_fund(id, `"min_award":600`)
+    refused = correct_fund(id, `{"min_award":600}`)
     expect refused.status() == 400 and refused.contains("min_award can't be above max_award")
     expect admin().get("/funds").body == before
 
-    expect correct_fund(id, `"min_award":600,"max_award":null`).status() == 200
-    expect correct_fund(id, `"max_award":599.99`).status() == 400
+    expect correct_fund(id, `{"min_award":600,"max_award":null}`).status() == 200
+    expect correct_fund(id, `{"max_award":599.99}`).status() == 400
   })
 }
 
@@ -83,7 +82,7 @@ test "two corrections at once can't put the minimum above the maximum" {
   with_server(() => {
     id = add_fund("900")
     (first, second) =
-      race(() => correct_fund(id, `"min_award":600`), () => correct_fund(id, `"max_award":500`))
+      race(() => correct_fund(id, `{"min_award":600}`), () => correct_fund(id, `{"max_award":500}`))
 
     expect [first.status(), second.status()].sorted() == [200, 400]
     expect admin().get("/funds/{id}").body
@@ -117,14 +116,14 @@ test "a fund is spread over several students, and keeps what's too little to off
     first_awards: List<Text> = ["ann {fund} 2000.00", "bo {fund} 2000.00", "cy {fund} 1200.00"]
     expect run_match().int_at("offers") == 3 and awards() == first_awards
 
-    expect figures_in(correct_fund(fund, `"donated":5600`).body)
+    expect figures_in(correct_fund(fund, `{"donated":5600}`).body)
       == `5600.00,"max_award":2000.00,"min_award":500.00,"balance":400.00,"recipients":3`
     expect run_match().int_at("offers") == 0
     expect admin().get("/unspent-funds").json_at("items.0.balance") == "400.00"
     expect stages(fund)
       == "ann at_max_award, bo at_max_award, cy below_min_award, di below_min_award"
 
-    expect not correct_fund(fund, `"min_award":null`).contains("min_award")
+    expect not correct_fund(fund, `{"min_award":null}`).contains("min_award")
     expect stages(fund) == "ann at_max_award, bo at_max_award, cy ready, di ready"
     expect run_match().int_at("offers") == 1 and awards() == first_awards + ["cy {fund} 400.00"]
     expect shown(fund, "recipients") == "3"
@@ -194,13 +193,13 @@ test "only a stage that would be ready gives way to a limit, and then to the fir
     waiting = "cy not_scored, di not_applied"
     expect stages(fund) == "ann at_max_award, bo fund_full, {waiting}"
 
-    _ = correct_fund(fund, `"max_award":null`)
+    _ = correct_fund(fund, `{"max_award":null}`)
     expect stages(fund) == "ann below_min_award, bo fund_full, {waiting}"
-    _ = correct_fund(fund, `"max_recipients":2`)
+    _ = correct_fund(fund, `{"max_recipients":2}`)
     expect stages(fund) == "ann below_min_award, bo below_min_award, {waiting}"
 
     // With no minimum, no limit is in the way, but the fund is empty.
-    _ = correct_fund(fund, `"min_award":null`)
+    _ = correct_fund(fund, `{"min_award":null}`)
     expect stages(fund) == "ann fund_empty, bo fund_empty, {waiting}"
   })
 }
@@ -210,7 +209,7 @@ test "only a stage that would be ready gives way to a limit, and then to the fir
 // The correction also has a new name, which mustn't be saved without the rest.
 fn expect_in_the_way(fund: Int, limit: Str, value: Str) {
   before = admin().get("/funds/{fund}").body
-  refused = correct_fund(fund, "\"name\":\"Renamed\",\"{limit}\":{value}")
+  refused = correct_fund(fund, "\{\"name\":\"Renamed\",\"{limit}\":{value}}")
   expect refused.status() == 409 and admin().get("/funds/{fund}").body == before
   expect ["max_award", "max_recipients"].filter(name => refused.contains(name)) == [limit]
 }
@@ -221,7 +220,7 @@ test "a limit can't be put below what's held, and no correction changes an award
     expect_in_the_way(fund, "max_award", "2499.99")
     expect_in_the_way(fund, "max_recipients", "1")
 
-    expect correct_fund(fund, `"max_award":2800`).status() == 200
+    expect correct_fund(fund, `{"max_award":2800}`).status() == 200
     expect run_match().body == `{"offers":2,"total":600.00,"unscored":0}`
     expect awards()
       == ["ann {fund} 2500.00", "ann {fund} 300.00", "cy {fund} 2500.00", "cy {fund} 300.00"]
@@ -229,7 +228,7 @@ test "a limit can't be put below what's held, and no correction changes an award
     expect_in_the_way(fund, "max_award", "2799.99")
 
     before = admin().get("/awards").body
-    expect correct_fund(fund, `"min_award":2600`).status() == 200
+    expect correct_fund(fund, `{"min_award":2600}`).status() == 200
     expect admin().get("/awards").body == before
 
     expect admin().post("/awards/{ann.award(1)}/revoke", "").status() == 200
@@ -240,8 +239,8 @@ test "a limit can't be put below what's held, and no correction changes an award
 
 test "a limit that races matching either comes first or is refused" {
   (limit, if_first) = each(
-    (`"max_award":1000`, "ann 1 1000.00, bo 1 1000.00"),
-    (`"max_recipients":1`, "ann 1 3000.00"),
+    (`{"max_award":1000}`, "ann 1 1000.00, bo 1 1000.00"),
+    (`{"max_recipients":1}`, "ann 1 3000.00"),
   )
   with_server(() => {
     (_, olga, fund) =
@@ -279,7 +278,7 @@ test "an award from before the upgrade counts toward the limits, even once its s
     _ = add_account("mia", "committee").score(enroll("bo", cost: "3000").apply(), 80)
     expect figures_in(admin().get("/funds/1").body) == `9000.00,"balance":6000.00,"recipients":1`
     expect_in_the_way(1, "max_award", "2500")
-    expect correct_fund(1, `"max_recipients":1`).status() == 200
+    expect correct_fund(1, `{"max_recipients":1}`).status() == 200
 
     expect admin().patch("/students/3", `{"withdrawn":true}`).status() == 200
     expect stages(1) == "bo fund_full" and run_match().int_at("offers") == 0

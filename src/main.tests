@@ -4,7 +4,8 @@ import server/access_test { Customer }
 import server/scenarios
 import server/test_db
 import ./helpers {
-  Person, add_account, add_fund, admin, awards, balance, enroll, run_match, test_keys, with_server,
+  add_account, add_fund, admin, awards, balance, correct_fund, enroll, run_match, test_keys,
+  with_server,
 }
 
 with scenarios, Keys, keys.KeyChecks = test_keys()
@@ -62,7 +63,7 @@ fn set_up_student(name: Str) -> Customer {
   // Meet their need again, or the next student's set-up would rightly bring them another offer.
   _ = add_fund("300")
   _ = run_match()
-  _ = admin().patch("/funds/{add_fund("0")}", `{"name":"Empty","restrictions":{"min_gpa":3}}`)
+  _ = correct_fund(add_fund("0"), `{"name":"Empty","restrictions":{"min_gpa":3}}`)
 
   for list in ["/students", "/applications"] {
     _ = student.client.get("{list}?after={admin().get("{list}?limit=1").text_at("next")}")

@@ -1,7 +1,8 @@
 import keys
 import server/scenarios
 import ./helpers {
-  add_account, add_fund, admin, awards, balance, enroll, race, run_match, test_keys, with_server,
+  add_account, add_fund, admin, awards, balance, correct_fund, enroll, race, run_match, test_keys,
+  with_server,
 }
 
 with scenarios, Keys, keys.KeyChecks = test_keys()
@@ -32,7 +33,7 @@ test "another run only hands out what's new" {
     _ = max.score(ann.apply(), 50)
     expect run_match().int_at("offers") == 1 and run_match().int_at("offers") == 0
 
-    _ = admin().patch("/funds/{fund}", `{"donated":5000}`)
+    _ = correct_fund(fund, `{"donated":5000}`)
     _ = run_match()
     expect awards() == ["ann {fund} 600.00", "ann {fund} 400.00"]
   })
@@ -50,7 +51,7 @@ test "a conflicted score wins nothing" {
     expect awards() == ["ann {fund} 500.00", "bo {fund} 1000.00"]
 
     // Cy gets nothing even when there's money to spare.
-    _ = [admin().patch("/funds/{fund}", `{"donated":2500}`), run_match()]
+    _ = [correct_fund(fund, `{"donated":2500}`), run_match()]
     expect awards() == ["ann {fund} 500.00", "ann {fund} 500.00", "bo {fund} 1000.00"]
   })
 }

@@ -5,8 +5,8 @@ import keys
 import tasks
 import server/scenarios { Reply, wait }
 import ./helpers {
-  Lag, Person, add_account, add_fund, admin, after_lag, enroll, hold_up_runs, run_match, test_keys,
-  with_server,
+  Lag, Person, add_account, add_fund, admin, after_lag, correct_fund, enroll, hold_up_runs,
+  run_match, test_keys, with_server,
 }
 
 with scenarios, Keys, keys.KeyChecks = test_keys()
@@ -296,18 +296,18 @@ fn Campus.send(self, model: Model, action: Action) -> Text {
     :set_aid(student, aid) => @correct(student, "\{\"other_aid\":{aid}}")
     :set_profile(student, profile) => @correct(student, json.encode(profile))
     :set_withdrawn(student, is_withdrawn) => @correct(student, "\{\"withdrawn\":{is_withdrawn}}")
-    :set_donated(fund, donated) => correct_fund(fund, "donated", "{donated}")
-    :set_asked(fund, asked) => correct_fund(fund, "restrictions", json.encode(asked))
-    :set_max_award(fund, most) => correct_fund(fund, "max_award", json.encode(most))
-    :set_min_award(fund, least) => correct_fund(fund, "min_award", json.encode(least))
-    :set_max_recipients(fund, most) => correct_fund(fund, "max_recipients", json.encode(most))
+    :set_donated(fund, donated) => set_term(fund, "donated", "{donated}")
+    :set_asked(fund, asked) => set_term(fund, "restrictions", json.encode(asked))
+    :set_max_award(fund, most) => set_term(fund, "max_award", json.encode(most))
+    :set_min_award(fund, least) => set_term(fund, "min_award", json.encode(least))
+    :set_max_recipients(fund, most) => set_term(fund, "max_recipients", json.encode(most))
   }
 
   "{reply.status()}"
 }
 
-fn correct_fund(fund: Int, member: Str, value: Str) -> Reply {
-  admin().patch("/funds/{fund + 1}", "\{\"{member}\":{value}}")
+fn set_term(fund: Int, member: Str, value: Str) -> Reply {
+  correct_fund(fund + 1, "\{\"{member}\":{value}}")
 }
 
 fn Campus.correct(self, student: Int, change: Str) -> Reply {
@@ -570,7 +570,7 @@ test "a student is ready just if a run with no other student or money makes them
     for student in campus.students { _ = student.correct(`{"withdrawn":true}`) }
     for fund in all_funds {
       for at, row in funds {
-        _ = correct_fund(at, "donated", "{row.donated - if at == fund { 0 } else { row.balance }}")
+        _ = set_term(at, "donated", "{row.donated - if at == fund { 0 } else { row.balance }}")
       }
 
       for row in eligible_by_fund[fund] {

@@ -1,8 +1,8 @@
 import keys
 import server/scenarios
 import ./helpers {
-  SmallRound, awards, is_last, lines_of, three_fund_round, add_account, add_fund, admin,
-  eligible_for, enroll, run_match, small_round, test_keys, with_server,
+  SmallRound, add_account, add_fund, admin, awards, correct_fund, eligible_for, enroll, is_last,
+  lines_of, run_match, small_round, test_keys, three_fund_round, with_server,
 }
 
 with scenarios, Keys, keys.KeyChecks = test_keys()
@@ -87,10 +87,10 @@ test "nobody is ready for an empty fund, until money comes back to it" {
     _ = run_match()
     expect eligible_for(fund) == ["cy 3000.00 fund_empty", "di 3000.00 not_applied"]
 
-    _ = admin().patch("/funds/{fund}", `{"min_award":500}`)
+    _ = correct_fund(fund, `{"min_award":500}`)
     expect eligible_for(fund) == ["cy 3000.00 below_min_award", "di 3000.00 not_applied"]
 
-    _ = [admin().patch("/funds/{fund}", `{"min_award":null}`), bo.answer(bo.award(1), "decline")]
+    _ = [correct_fund(fund, `{"min_award":null}`), bo.answer(bo.award(1), "decline")]
     expect eligible_for(fund)
       == ["bo 3000.00 declined", "cy 3000.00 ready", "di 3000.00 not_applied"]
   })
@@ -120,7 +120,7 @@ test "a student who declined is still listed after a new gift, and is offered no
   with_server(() => {
     bo = three_fund_round().bo
     expect bo.answer(bo.award(2), "decline").json_at("amount") == "500.00"
-    expect admin().patch("/funds/2", `{"donated":10000}`).status() == 200
+    expect correct_fund(2, `{"donated":10000}`).status() == 200
     expect run_match().body == `{"offers":1,"total":2000.00,"unscored":0}`
     expect awards().last() == "cy 2 2000.00"
 

@@ -4,7 +4,7 @@ import keys
 import server/scenarios { Reply, TestClient, anonymous }
 import server/test_db
 import ./helpers {
-  SmallRound, three_fund_round, admin, awards, enroll, run_match, small_round, test_keys,
+  SmallRound, admin, awards, enroll, run_match, small_round, test_keys, three_fund_round,
   with_server,
 }
 

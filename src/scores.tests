@@ -4,7 +4,7 @@ import server/scenarios { Reply }
 import server/test_db
 import ./database
 import ./helpers {
-  SmallRound, is_last, items_of, lines_of, add_account, admin, enroll, signed_in, small_round,
+  SmallRound, add_account, admin, enroll, is_last, items_of, lines_of, signed_in, small_round,
   test_keys, with_server,
 }
 import ./main

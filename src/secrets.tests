@@ -3,20 +3,20 @@
 import keys
 import server/scenarios { Reply }
 import server/two_worlds
-import ./helpers { Person, add_account, add_fund, admin, enroll, run_match, test_keys, with_server }
+import ./helpers { Person, add_account, add_fund, enroll, run_match, test_keys, with_server }
 
 with scenarios, Keys, keys.KeyChecks = test_keys()
 
-data Round { ann: Person, bo: Person, cy: Person, max: Person, mia: Person }
+data TiedRound { ann: Person, bo: Person, cy: Person, max: Person, mia: Person }
 
 // Ann, Bo and Cy have applications 1, 2 and 3, and each needs 1000. Mia has given them all 50, and
 // Max hasn't scored.
-fn scored_round() -> Round {
+fn tied_round() -> TiedRound {
   (ann, bo, cy) = (enroll("ann"), enroll("bo"), enroll("cy"))
   (max, mia) = (add_account("max", "committee"), add_account("mia", "committee"))
   for student in [ann, bo, cy] { _ = mia.score(student.apply(), 50) }
   _ = add_fund("5000")
-  Round { ann, bo, cy, max, mia }
+  TiedRound { ann, bo, cy, max, mia }
 }
 
 const narrowed_lists: List<Text> = ["/applications?has_award=true", "/applications?has_award=false"]
@@ -29,7 +29,7 @@ fn then_match(reply: Reply) -> Reply {
 test "a member learns nothing of a student's finances, or of whether they won an award" {
   set_time_limit(5m)
   two_worlds.run(with_server, worlds => {
-    round = scored_round()
+    round = tied_round()
     _ = worlds.secretly_either(
       owner: round.ann.client,
       outsiders: [round.max.client, round.mia.client],
@@ -51,7 +51,7 @@ test "a member learns nothing of a student's finances, or of whether they won an
 test "a member learns nothing of another member's scores or conflicts" {
   set_time_limit(5m)
   two_worlds.run(with_server, worlds => {
-    round = scored_round()
+    round = tied_round()
     _ = round.mia.declare_conflict(round.cy)
     _ = worlds.secretly(owner: round.max.client, outsiders: [round.mia.client], () => {
       _ = [round.max.score(2, 90), round.max.score(3, 70), round.max.declare_conflict(round.cy)]
@@ -65,7 +65,7 @@ test "a member learns nothing of another member's scores or conflicts" {
 test "a student learns nothing of scores or conflicts, if their own offer is the same" {
   set_time_limit(5m)
   two_worlds.run(with_server, worlds => {
-    round = scored_round()
+    round = tied_round()
     _ = worlds.secretly_either(
       owner: round.max.client,
       outsiders: [round.ann.client, round.bo.client],
@@ -86,7 +86,7 @@ test "a student learns nothing of scores or conflicts, if their own offer is the
 test "a student learns nothing of a classmate's finances, or of whether they won an award" {
   set_time_limit(5m)
   two_worlds.run(with_server, worlds => {
-    round = scored_round()
+    round = tied_round()
     _ = worlds.secretly_either(
       owner: round.ann.client,
       outsiders: [round.bo.client],

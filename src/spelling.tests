@@ -8,7 +8,7 @@ import server/scenarios { start, wait_for }
 import server/test_db
 import ./database
 import ./helpers {
-  add_account, add_fund, admin, awards, eligible_for, enroll, refusal_of, run_match, signed_in,
+  add_account, add_fund, admin, awards, eligible_for, enroll, run_match, save_rows, signed_in,
   test_keys, with_server,
 }
 import ./main
@@ -134,14 +134,13 @@ type Spellings = List<(Piece, Way, Way)> where it.size <= 30
 
 fn save_as_earlier_release(asked: Str, own: Str) {
   (old_asked, old_own) = (unicode.name_key(asked), unicode.name_key(own))
-  expect refusal_of("""
+  save_rows("""
     with accounts as (insert into account (name, role) values ('ann', 'student')),
       funds as (insert into fund (name, donated, majors, counties)
         values ('Fund', 1000, array['zoo', {old_asked}], array[{old_asked}, 'inyo']))
     insert into student (id, name, major, county, cost_of_attendance, other_aid)
       values (2, 'ann', {old_own}, {old_own}, 1000, 0)
     """)
-    == "it was saved"
 }
 
 // Ann and fund 1 are from before the upgrade, and Bo and fund 2 from after it. Each student should

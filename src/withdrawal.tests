@@ -2,8 +2,8 @@
 import keys
 import server/scenarios { Reply }
 import ./helpers {
-  Person, add_account, add_fund, admin, awards, balance, eligible_for, enroll, race, run_match,
-  signed_in, test_keys, with_server,
+  Person, add_account, add_fund, admin, awards, balance, correct_fund, eligible_for, enroll, race,
+  run_match, signed_in, test_keys, with_server,
 }
 
 with scenarios, Keys, keys.KeyChecks = test_keys()
@@ -51,7 +51,7 @@ test "only an officer sets `withdrawn`, and only to true or false" {
 }
 
 // Ann scored 90 and Bo 60. Each needs 1000, which is all that the fund has.
-fn ready_to_match() -> (Person, Person, Int) {
+fn two_rivals_for_a_fund() -> (Person, Person, Int) {
   (max, ann, bo) = (add_account("max", "committee"), enroll("ann"), enroll("bo"))
   _ = [max.score(ann.apply(), 90), max.score(bo.apply(), 60)]
   (ann, bo, add_fund("1000"))
@@ -59,7 +59,7 @@ fn ready_to_match() -> (Person, Person, Int) {
 
 test "a withdrawn student's revoked award goes to the next applicant, who then keeps it" {
   with_server(() => {
-    (ann, _bo, fund) = ready_to_match()
+    (ann, _bo, fund) = two_rivals_for_a_fund()
     _ = run_match()
     expect ann.set_withdrawn("true").status() == 200
     expect awards() == ["ann {fund} 1000.00"] and balance(fund) == "0.00"
@@ -73,7 +73,7 @@ test "a withdrawn student's revoked award goes to the next applicant, who then k
     expect ann.correct(`{"name":"Anne"}`).json_at("withdrawn") == "true"
     _ = ann.set_withdrawn("false")
     expect run_match().int_at("offers") == 0
-    _ = admin().patch("/funds/{fund}", `{"donated":1400}`)
+    _ = correct_fund(fund, `{"donated":1400}`)
     expect run_match().int_at("offers") == 1
     expect awards() == ["Anne {fund} 400.00", "bo {fund} 1000.00"]
   })
@@ -91,7 +91,7 @@ test "a withdrawn student isn't waiting for a score" {
 test "a withdrawn student can still answer their offer" {
   (verb, left) = each(("decline", "1000.00"), ("accept", "0.00"))
   with_server(() => {
-    (ann, _bo, fund) = ready_to_match()
+    (ann, _bo, fund) = two_rivals_for_a_fund()
     _ = [run_match(), ann.set_withdrawn("true")]
     expect ann.client.get("/students/{ann.id}").json_at("withdrawn") == "true"
     expect ann.answer(ann.award(1), verb).status() == 200 and balance(fund) == left
@@ -100,7 +100,7 @@ test "a withdrawn student can still answer their offer" {
 
 test "a run under way makes no offer to a student once an officer is told they're withdrawn" {
   with_server(() => {
-    (ann, _bo, fund) = ready_to_match()
+    (ann, _bo, fund) = two_rivals_for_a_fund()
     (matched, listed) = race(
       () => run_match(),
       () => {
