@@ -74,7 +74,7 @@ const create_fund = db.step(
 )
 
 // An older build would ignore the limits, so it mustn't start.
-const add_fund_limits = db.step(
+pub const add_fund_limits = db.step(
   "add_fund_limits",
   """
     alter table fund
@@ -88,7 +88,7 @@ const add_fund_limits = db.step(
 // ## The labels of student and fund
 
 // Does to a label's apostrophes and white space what `restrictions.stored_label` does.
-const create_tidy_label = db.step(
+pub const create_tidy_label = db.step(
   "create_tidy_label",
   """
     create function tidy_label(label text) returns text language sql immutable
@@ -368,7 +368,7 @@ const fund_is_within_max_recipients = db_rules.always(
 
 // If one fund or one student has most of the awards, Postgres expects that of every other too, and
 // reads the whole table for each. This tells it to expect about 100 to a fund, and 5 to a student.
-const expect_awards_to_be_spread = db.step(
+pub const expect_awards_to_be_spread = db.step(
   "expect_awards_to_be_spread",
   """
     alter table award

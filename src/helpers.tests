@@ -19,6 +19,13 @@ pub fn test_keys() -> FakeKeys {
 
 pub fn with_server(scene: fn()) { test_db.run(main.main, database.Migrations.steps, scene) }
 
+// The migrations that a database had before `step`, for a test of the upgrade from there.
+pub fn steps_before(step: db.Step) -> List<db.Step> {
+  steps = database.Migrations.steps
+  at = steps.find_where(other => other.statement() == step.statement())
+  steps[..at else panic("it's one of the migrations")]
+}
+
 pub fn with_token(name: Str, token: Str) -> TestClient {
   as_user(name).with_header("authorization", "Bearer {token}").with_timeout(10m)
 }

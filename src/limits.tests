@@ -5,7 +5,7 @@ import server/test_db
 import ./database
 import ./helpers {
   Person, add_account, add_fund, admin, awards, correct_fund, enroll, lines_of, race, run_match,
-  test_keys, with_server,
+  steps_before, test_keys, with_server,
 }
 import ./main
 
@@ -257,10 +257,7 @@ test "a limit that races matching either comes first or is refused" {
   })
 }
 
-// The last release without limits had this many migrations.
-const earlier_steps = 25
-
-// A run has offered Ann 3000.
+// A run of the last release without limits has offered Ann 3000.
 const earlier_round: Sql = """
   insert into account (name, role) values ('max', 'committee'), ('ann', 'student');
   insert into fund (name, donated, majors, counties)
@@ -273,7 +270,7 @@ const earlier_round: Sql = """
   """
 
 test "an award from before the upgrade counts toward the limits, even once its student withdraws" {
-  steps = database.Migrations.steps[..earlier_steps]
+  steps = steps_before(database.add_fund_limits)
   test_db.run(main.main, steps, inserts: [earlier_round], () => {
     _ = add_account("mia", "committee").score(enroll("bo", cost: "3000").apply(), 80)
     expect figures_in(admin().get("/funds/1").body) == `9000.00,"balance":6000.00,"recipients":1`

@@ -5,7 +5,7 @@ import server/test_db
 import ./database
 import ./helpers {
   SmallRound, add_account, admin, enroll, is_last, items_of, lines_of, signed_in, small_round,
-  test_keys, with_server,
+  steps_before, test_keys, with_server,
 }
 import ./main
 
@@ -138,9 +138,6 @@ test "members who score one applicant at once are all counted, but for one who h
   })
 }
 
-// The migrations of the last release that kept no tallies.
-const earlier_steps = 32
-
 test "scores and conflicts that an earlier release saved are ranked, and can still change" {
   inserts: [Sql] = [
     """
@@ -153,7 +150,9 @@ test "scores and conflicts that an earlier release saved are ranked, and can sti
     "insert into conflict values (5, 2), (6, 2)",
   ]
 
-  test_db.run(main.main, database.Migrations.steps[..earlier_steps], inserts: inserts, () => {
+  // The last release that kept no tallies stopped here.
+  steps = steps_before(database.expect_awards_to_be_spread)
+  test_db.run(main.main, steps, inserts: inserts, () => {
     expect places_in(admin().get("/ranking")) == ["1 3 80.5000 2", "2 2 60.0000 1"]
     mia = signed_in("mia", 3)
     _ = [mia.score(1, 70), mia.score(3, 0)]

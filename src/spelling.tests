@@ -9,7 +9,7 @@ import server/test_db
 import ./database
 import ./helpers {
   add_account, add_fund, admin, awards, eligible_for, enroll, run_match, save_rows, signed_in,
-  test_keys, with_server,
+  steps_before, test_keys, with_server,
 }
 import ./main
 import ./restrictions { Restrictions }
@@ -64,8 +64,8 @@ test "the limit of 100 characters is on the form that's stored" {
 
 // ## What an earlier release saved
 
-// That release had this many migrations, and kept apostrophes and spaces as they were typed.
-const earlier_steps = 19
+// That release kept apostrophes and spaces as they were typed.
+const untidy_steps = steps_before(database.create_tidy_label)
 
 // Ann (90) and Bo (60) have applied, and a run has passed her over.
 const earlier_round: Sql = """
@@ -80,8 +80,7 @@ const earlier_round: Sql = """
   """
 
 test "counties that are already saved needn't be typed again, and no award changes" {
-  steps = database.Migrations.steps[..earlier_steps]
-  test_db.run(main.main, steps, inserts: [earlier_round], () => {
+  test_db.run(main.main, untidy_steps, inserts: [earlier_round], () => {
     expect admin().get("/funds/1").json_at("restrictions.counties") == `["prince george's"]`
     for id in [3, 4] {
       record = admin().get("/students/{id}")
@@ -146,7 +145,7 @@ fn save_as_earlier_release(asked: Str, own: Str) {
 // Ann and fund 1 are from before the upgrade, and Bo and fund 2 from after it. Each student should
 // meet both funds' restrictions.
 fn expect_same_label(asked: Str, own: Str, shown: Str) {
-  test_db.run(main.main, database.Migrations.steps[..earlier_steps], autostart: false, () => {
+  test_db.run(main.main, untidy_steps, autostart: false, () => {
     save_as_earlier_release(asked, own)
     start([])
     wait_for(1m, () => admin().get("/healthz").end is :status(200))
