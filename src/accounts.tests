@@ -1,7 +1,8 @@
 import keys
 import tasks
 import server/scenarios { anonymous }
-import ./helpers { Person, admin, after_lag, test_keys, with_server, with_token }
+import ./each_route { Request, good_requests }
+import ./helpers { admin, after_lag, test_keys, with_server, with_token }
 
 with scenarios, Keys, keys.KeyChecks = test_keys()
 
@@ -56,36 +57,18 @@ test "whoever has an old token can't use it to undo its replacement" {
 test "no write is saved if its token is replaced while it's on its way" {
   set_time_limit(5m)
   with_server(() => {
-    (olga, max) = (helpers.add_account("olga", "officer"), helpers.add_account("max", "committee"))
-    (ann, bo) = (helpers.enroll("ann"), helpers.enroll("bo"))
-    _ = max.score(ann.apply(), 50)
-    _ = helpers.add_fund("600")
-    _ = helpers.run_match()
+    requests = good_requests(helpers.add_account("olga", "officer"))
+    good = each(requests.filter(request => request.method != "GET"))
 
-    student = `{"name":"cy","major":"art","county":"kern","cost_of_attendance":1,"other_aid":0}`
-    writes: List<(Person, Text, Text, Text)> = [
-      (olga, "POST", "/accounts", `{"name":"eve","role":"officer"}`),
-      (olga, "POST", "/accounts/{max.id}/token", "\{  }"),
-      (olga, "POST", "/funds", `{"name":"a","donated":1,"restrictions":{}}`),
-      (olga, "PATCH", "/funds/1", `{"donated":700}`),
-      (olga, "POST", "/students", student),
-      (olga, "PATCH", "/students/{ann.id}", `{"other_aid":1}`),
-      (olga, "POST", "/matching", "\{  }"),
-      (olga, "POST", "/awards/{ann.award(1)}/revoke", "\{  }"),
-      (max, "PUT", "/applications/1/score", `{"points":1}`),
-      (max, "PUT", "/students/{ann.id}/conflict", "\{  }"),
-      (bo, "POST", "/applications", "\{  }"),
-      (ann, "POST", "/awards/{ann.award(1)}/accept", "\{  }"),
-      (ann, "POST", "/awards/{ann.award(1)}/decline", "\{  }"),
-    ]
-    (caller, method, path, body) = each(writes)
+    // A body takes time to arrive, so each write is given one.
+    write = Request { ..copy good, body: if good.body.is_empty() { "\{  }" } else { good.body } }
     (late, replaced) = tasks.all(
-      () => caller.client.with_slow_body(1s).call(method, path, body),
-      () => after_lag(100, () => admin().post("/accounts/{caller.id}/token", "")),
+      () => write.send_as(write.caller.client.with_slow_body(1s)),
+      () => after_lag(100, () => admin().post("/accounts/{write.caller.id}/token", "")),
     )
 
     expect late.status() == 401
-    expect with_token("new", replaced.text_at("token")).call(method, path, body).status() < 300
+    expect write.send_as(with_token("new", replaced.text_at("token"))).status() < 300
   })
 }
 

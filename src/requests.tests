@@ -1,10 +1,12 @@
 // A request is carried out whole, or refused.
 import json
 import keys
-import server/scenarios { Reply, TestClient, anonymous }
+import server/scenarios { anonymous, served_routes }
 import server/test_db
+import ./access
+import ./each_route { Request }
 import ./helpers {
-  SmallRound, admin, awards, enroll, run_match, small_round, test_keys, three_fund_round,
+  Person, SmallRound, admin, awards, run_match, small_round, test_keys, three_fund_round,
   with_server,
 }
 
@@ -81,48 +83,8 @@ test "a body is refused even if the row doesn't exist" {
 
 // ## Every route
 
-data Request { client: TestClient, method: Text, path: Text, body: Text = "" }
-
-fn Request.send(self) -> Reply { @client.call(@method, @path, @body) }
-
-// A request to each route but the health check. Sent in this order, they all succeed.
 fn good_requests() -> List<Request> {
-  SmallRound { max, ann, bo, cy, fund } = small_round()
-  (ed, _) = (enroll("ed"), run_match())
-  student = `{"name":"fay","major":"art","county":"kern","cost_of_attendance":1,"other_aid":0}`
-  reads = [
-    "/accounts",
-    "/funds",
-    "/funds/{fund}",
-    "/funds/{fund}/eligible-students",
-    "/unspent-funds",
-    "/students",
-    "/students/{ann.id}",
-    "/applications",
-    "/scores",
-    "/conflicts",
-    "/ranking",
-    "/awards",
-  ]
-
-  writes: List<(TestClient, Text, Text, Text)> = [
-    (admin(), "POST", "/accounts", `{"name":"mia","role":"committee"}`),
-    (admin(), "POST", "/accounts/{cy.id}/token", ""),
-    (admin(), "POST", "/funds", `{"name":"new","donated":1,"restrictions":{}}`),
-    (admin(), "PATCH", "/funds/{fund}", `{"name":"renamed"}`),
-    (admin(), "POST", "/students", student),
-    (admin(), "PATCH", "/students/{cy.id}", `{"name":"renamed"}`),
-    (ed.client, "POST", "/applications", `{"statement":"Please."}`),
-    (max.client, "PUT", "/applications/1/score", `{"points":1}`),
-    (max.client, "PUT", "/students/{ann.id}/conflict", ""),
-    (ann.client, "POST", "/awards/{ann.award(1)}/accept", ""),
-    (bo.client, "POST", "/awards/{bo.award(1)}/decline", ""),
-    (admin(), "POST", "/awards/{ann.award(1)}/revoke", ""),
-    (admin(), "POST", "/matching", ""),
-  ]
-
-  reads.map(path => Request { client: admin(), method: "GET", path })
-    + writes.map(((client, method, path, body)) => Request { client, method, path, body })
+  each_route.good_requests(Person { id: access.admin_id, client: admin() })
 }
 
 fn saved_rows() -> List<List<Text?>> {
@@ -143,10 +105,18 @@ fn expect_all_refused(spoil: fn(Request) -> Request, naming: Str? = none) {
       refused = request.send()
       expect refused.status() == 400
       if naming is some(name) { expect refused.text_at("field") == name }
-      expect Request { ..copy request, client: anonymous() }.send().status() == 401
+      expect request.send_as(anonymous()).status() == 401
     }
 
     expect saved_rows() == before
+  })
+}
+
+test "there's a good request for each route" {
+  with_server(() => {
+    routes = served_routes().filter(((_, path)) => path != "/healthz")
+    expect good_requests().map(request => request.method).sorted()
+      == routes.map(((method, _)) => method).sorted()
   })
 }
 
