@@ -9,18 +9,14 @@ import sys
 import time
 
 sys.path.insert(0, str(pathlib.Path(__file__).resolve().parent.parent / "test"))
-from service import ADMIN, add_applicants, call, execute, timed, with_two_copies
-
-
-def match():
-    return call(ADMIN, "POST", "/matching")["offers"]
+from service import ADMIN, add_applicants, call, execute, match, timed, with_two_copies
 
 
 def scene(applicants, cap, funds, donated, large_funds):
     add_applicants(applicants, cap)
     for _ in range(funds):
         call(ADMIN, "POST", "/funds", {"name": "small", "donated": donated, "restrictions": {}}, 201)
-    assert match() == applicants * funds
+    assert match()["offers"] == applicants * funds
 
     add_applicants(50_000, cap=10_000, major="'major ' || id % 20")
     execute(f"""
@@ -31,10 +27,10 @@ def scene(applicants, cap, funds, donated, large_funds):
 
     # By then Postgres has taken its statistics from the small run's awards.
     time.sleep(65)
-    assert timed("large run", match) == 125 * large_funds
+    assert timed("large run", match)["offers"] == 125 * large_funds
     unspent = timed("unspent funds", lambda: call(ADMIN, "GET", "/unspent-funds"), within=5)
     assert unspent == {"items": []}
-    assert timed("next run", match, within=8) == 0
+    assert timed("next run", match, within=8)["offers"] == 0
 
 
 ROUNDS = {

@@ -10,11 +10,9 @@ import random
 import sys
 
 sys.path.insert(0, str(pathlib.Path(__file__).resolve().parent.parent / "test"))
-from service import ADMIN, add_applicants, call, every_row, execute, timed, token_of, with_two_copies
-
-
-def match():
-    return call(ADMIN, "POST", "/matching")
+from service import (
+    ADMIN, add_applicants, call, every_row, execute, match, timed, token_of, with_two_copies,
+)
 
 
 def match_while_students(verb, status):

@@ -10,7 +10,9 @@ import pathlib
 import sys
 
 sys.path.insert(0, str(pathlib.Path(__file__).resolve().parent.parent / "test"))
-from service import ADMIN, add_account, add_applicants, call, every_row, execute, timed, with_two_copies
+from service import (
+    ADMIN, add_account, add_applicants, call, every_row, execute, match, timed, with_two_copies,
+)
 
 
 def read(path):
@@ -56,7 +58,7 @@ def scene():
     # Each page of eligible students needs the fund's balance and recipients, however many it has.
     fund = {"name": "wide", "donated": 60_000_000, "restrictions": {}}
     call(ADMIN, "POST", "/funds", fund | {"max_award": 1000, "max_recipients": 50_000}, 201)
-    call(ADMIN, "POST", "/matching")
+    match()
     assert len(read("/funds/2/eligible-students")) == 49_900
 
 

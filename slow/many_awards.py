@@ -9,21 +9,15 @@ import pathlib
 import sys
 
 sys.path.insert(0, str(pathlib.Path(__file__).resolve().parent.parent / "test"))
-from service import ADMIN, call, execute, timed, while_healthy, with_two_copies
-
-
-def match():
-    return call(ADMIN, "POST", "/matching")
+from service import (
+    ADMIN, add_applicants, call, execute, match, timed, while_healthy, with_two_copies,
+)
 
 
 def scene():
     # Each applicant needs five awards, and each fund has money left once its places are filled.
+    add_applicants(50_000, cap=10_000)
     execute("""
-        insert into account (name, role) select 'many', 'student' from generate_series(1, 50000);
-        insert into student select id, name, 'art', 'kern', 3, 10000, 0 from account
-          where name = 'many';
-        insert into application (student_id, statement) select id, '' from student;
-        insert into score select student_id, 1, student_id % 101 from application;
         insert into fund (name, donated, majors, counties, max_award, min_award, max_recipients)
           select 'limited', 260000, '{}', '{}', 2000, 500, 125 from generate_series(1, 2000)
         """)

@@ -9,7 +9,7 @@ import concurrent.futures
 import os
 import random
 
-from service import ADMIN, add_account, call, every_row, timed, token_of, with_two_copies
+from service import ADMIN, add_account, call, every_row, match, timed, token_of, with_two_copies
 
 STUDENTS = int(os.environ.get("STUDENTS", 1000))
 FUNDS = int(os.environ.get("FUNDS", 100))
@@ -138,15 +138,15 @@ def withdraw_during(run):
 def run_round():
     officers, member = [ADMIN, add_account("officer")], add_account("committee")
 
-    def match(copy):
-        return call(officers[copy], "POST", "/matching", copy=copy)["offers"]
+    def offers_by(copy):
+        return match(officers[copy], copy)["offers"]
 
     for _ in range(FUNDS):
         call(ADMIN, "POST", "/funds", random_fund(), 201)
     people = [(random_student(), member, chance.randrange(101)) for _ in range(STUDENTS)]
     tokens = dict(timed("enroll", lambda: in_parallel(lambda p: enroll_and_score(*p), people)))
 
-    counts = sorted(timed("two runs at once", lambda: in_parallel(match, [0, 1])))
+    counts = sorted(timed("two runs at once", lambda: in_parallel(offers_by, [0, 1])))
     print("offers:", counts)
     assert counts[0] == 0 and counts[1] > STUDENTS // 4, counts
 
@@ -158,15 +158,15 @@ def run_round():
         token = tokens[offer["student_id"]]
         steps += [lambda t=token, p=path, c=copy: call(t, "POST", p, copy=c) for copy in (0, 1)]
         if at % 150 == 0:
-            steps.append(lambda copy=at // 150 % 2: match(copy))
+            steps.append(lambda copy=at // 150 % 2: offers_by(copy))
     timed("answers during runs", lambda: in_parallel(lambda step: step(), steps))
 
-    timed("last run", lambda: match(0))
+    timed("last run", lambda: offers_by(0))
     timed("ranking", lambda: call(ADMIN, "GET", "/ranking"))
     timed("eligible students", lambda: call(ADMIN, "GET", "/funds/1/eligible-students"))
     timed("check", check_books)
 
-    timed("withdrawals during a run", lambda: withdraw_during(lambda: match(1)))
+    timed("withdrawals during a run", lambda: withdraw_during(lambda: offers_by(1)))
     timed("check", check_books)
 
 

@@ -6,17 +6,13 @@ tends it afterward. This counts rows, and not seconds, so it needn't be large.
 """
 import time
 
-from service import ADMIN, add_applicants, call, every_row, execute, number, with_two_copies
+from service import ADMIN, add_applicants, call, every_row, execute, match, number, with_two_copies
 
 APPLICANTS, FUNDS = 4000, 1000
 
 # A step's requests, with the database's own rules, read each award some tens of times in all. One
 # that reads them all for each fund or each student does so a thousand times or more.
 MOST_READS_OF_EACH = 200
-
-
-def match():
-    return call(ADMIN, "POST", "/matching")["offers"]
 
 
 def add_funds(count, donated, max_award="null"):
@@ -41,7 +37,7 @@ def check_step(label, step):
     before = awards_read()
     step()
     read_reports()
-    assert match() == 0
+    assert match()["offers"] == 0
     reads = (awards_read() - before) // number("select count(*) from award")
     print(f"{label}: each award was read {reads} times", flush=True)
     assert reads <= MOST_READS_OF_EACH, label
@@ -54,20 +50,20 @@ def one_student_has_every_award():
         if donated == 20:
             execute("analyze award")
         call(ADMIN, "PATCH", "/funds/1", {"donated": donated})
-        assert match() == 1
+        assert match()["offers"] == 1
         read_reports()
 
 
 def many_students_share_one_fund():
     add_applicants(APPLICANTS, cap=1040)
     execute("update fund set max_award = 40, donated = 40 * (select count(*) from student)")
-    assert match() == APPLICANTS
+    assert match()["offers"] == APPLICANTS
 
 
 def many_funds_are_added():
     add_funds(FUNDS, donated=400, max_award=100)
     read_reports()
-    assert match() == 4 * FUNDS
+    assert match()["offers"] == 4 * FUNDS
 
 
 def scene():

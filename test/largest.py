@@ -1,6 +1,9 @@
 #!/usr/bin/env python3
 """Sends the largest requests that the limits allow, and matches a large university."""
-from service import ADMIN, call, execute, timed, token_of, while_healthy, with_two_copies
+from service import (
+    ADMIN, add_account, add_applicants, call, execute, match, timed, token_of, while_healthy,
+    with_two_copies,
+)
 
 MOST_MONEY = 10_000_000_000
 WIDE = "\N{GRADUATION CAP}"  # It takes 12 bytes once JSON has escaped it.
@@ -28,33 +31,30 @@ def match_among_largest_funds():
         insert into fund (name, donated, majors, counties, min_gpa)
           select 'copy', 1, majors, counties, min_gpa from fund, generate_series(1, 4)
         """)
-    outcome = timed("matching among the largest funds", lambda: call(ADMIN, "POST", "/matching"))
+    outcome = timed("matching among the largest funds", match)
     assert outcome["unscored"] == 200, outcome
     execute("delete from fund where name = 'copy'")
 
 
 def match_large_university():
-    # The rows go straight into the database, since the API would take minutes. No applicant
-    # qualifies for the 2,000 small funds, so each is compared with all of them. That takes longer
-    # than a transaction may usually stay silent.
-    rows = """
-        insert into account (name, role) select 'many', 'student' from generate_series(1, 50000);
-        insert into student select id, name, 'art', 'kern', 3, 10000, 0 from account
-          where name = 'many';
-        insert into application (student_id, statement) select id, '' from student
-          where name = 'many';
-        insert into score select student_id, 1, student_id % 101 from application;
+    member = add_account("committee")
+    for id in range(1, 201):
+        call(member, "PUT", f"/applications/{id}/score", {"points": id % 101})
+    add_applicants(50_000, cap=10_000)
+
+    # No applicant qualifies for these 2,000 small funds, so each is compared with all of them. That
+    # takes longer than a transaction may usually stay silent.
+    execute("""
         insert into fund (name, donated, majors, counties)
           select 'small', 1000, '{law,war,zoo}', '{}' from generate_series(1, 1700);
         insert into fund (name, donated, majors, counties)
           select 'small', 1000, array(select generate_series(100, 299)::text), '{}'
           from generate_series(1, 300)
-        """
-    execute(rows)
+        """)
     open_fund = {"name": "open", "donated": 250_000_000, "restrictions": {}}
     call(ADMIN, "POST", "/funds", open_fund, 201)
 
-    outcome = timed("matching", lambda: call(ADMIN, "POST", "/matching"))
+    outcome = timed("matching", match)
     assert outcome["total"] == 200 * MOST_MONEY + 250_000_000, outcome
 
     # These are the first 200 applications, with the longest statements and the largest awards.

@@ -3,7 +3,9 @@
 
 This counts the rows that Postgres reads, and not seconds, so it needn't be large.
 """
-from service import ADMIN, add_account, add_applicants, call, every_row, execute, number, with_two_copies
+from service import (
+    ADMIN, add_account, add_applicants, every_row, execute, match, number, with_two_copies,
+)
 
 APPLICANTS = 10_000
 
@@ -34,7 +36,7 @@ def scene():
         insert into fund (name, donated, majors, counties, max_award)
           values ('half', {APPLICANTS * 50}, '{{}}', '{{}}', 100)
         """)
-    call(ADMIN, "POST", "/matching")
+    match()
     execute(f"""
         insert into fund (name, donated, majors, counties)
           select 'new', 1, '{{}}', '{{}}' from generate_series(1, {APPLICANTS})

@@ -41,6 +41,11 @@ def every_row(path, token=ADMIN):
         page = call(token, "GET", f"{path}{'&' if '?' in path else '?'}after={page['next']}")
 
 
+def match(token=ADMIN, copy=0):
+    """Runs matching, and returns its whole reply."""
+    return call(token, "POST", "/matching", copy=copy)
+
+
 def execute(statements):
     subprocess.run(["psql", "-q", os.environ["DATABASE_URL"], "-c", statements], check=True)
 
