@@ -128,10 +128,10 @@ tested. With a minimum of $500, the proofs would allow $500 for a student who sh
   conflicted score and a withdrawn student drop out, the two reports and their stages, each
   application's `awarded` and `unmet_need`, the two lists by `has_award`, and the totals in a run's
   reply. They're compared with a plain model after each of a series of generated actions
-  (src/model.tests). That covers the running total of each applicant's scores, which the database
+  (src/agreement.tests). That covers the running total of each applicant's scores, which the database
   keeps and the ranking is read from.
 - That a student is `ready` just if a run with no other student or money makes them an offer
-  (src/model.tests).
+  (src/agreement.tests).
 - How a list by `has_award` is paged, and which values that takes (src/awarded.tests), and how the
   scores and the ranking are (src/scores.tests).
 - That no offer shrinks to make room for another fund's minimum, and which values a limit takes
@@ -148,7 +148,7 @@ tested. With a minimum of $500, the proofs would allow $500 for a student who sh
   tells a student of scores or a classmate's finances (src/secrets.tests). That leaves out how long a
   reply takes, and what a student can guess from their own offers when money is short.
 - That answers and revocations wait for a run, however long it takes, and that none is lost
-  (src/model.tests).
+  (src/turns.tests).
 - Races, crashes and retries. Matching is raced with each of the model's actions, and a decline with
   an accept and with a revoke. Only some orders and faults are tried.
 

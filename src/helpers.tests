@@ -121,19 +121,6 @@ pub fn race(first: concurrent fn() -> Reply, second: concurrent fn() -> Reply) -
   simulate(only: [], () => tasks.all(() => first(), () => after_lag(lag, second)))
 }
 
-// Makes a run take this long, as a large one does. It's kept from a lock that it needs once it has
-// decided on its awards.
-pub fn hold_up_runs(seconds: Int) {
-  with db.Pool = db.new_pool(), Db = test_db.of_scene() {
-    db.transaction_no_retry(tx => {
-      for _ in 0..seconds {
-        _ = tx.one<Int>("select id from recusals for update")
-        wait(1s)
-      }
-    })
-  }
-}
-
 pub fn balance(fund_id: Int) -> Text { admin().get("/funds/{fund_id}").json_at("balance") }
 
 // Each line has the student's name, the fund's id and the amount of an award that stands. They're

@@ -1,45 +1,39 @@
-// Compares the server with a plain model, which is written from SPEC.md and NOTES.md and calls none
-// of the server's code. Students, members and funds are known by their positions.
+// A plain model of the service, which is written from SPEC.md, README.md and NOTES.md and calls
+// none of the server's code. Students, members and funds are known by their positions.
+//
+// campus.tests sends its actions to the real server, and books.tests compares what an officer is
+// then shown. The tests that use them are in agreement.tests, races.tests and turns.tests.
 import json { Json }
-import keys
-import tasks
-import server/scenarios { Reply, wait }
-import ./helpers {
-  Lag, Person, add_account, add_fund, admin, after_lag, correct_fund, enroll, hold_up_runs,
-  run_match, test_keys, with_server,
-}
-
-with scenarios, Keys, keys.KeyChecks = test_keys()
 
 // ## What can happen
 // There are few values of each kind, so that they often meet.
 
-type Student = Int where 0 <= it <= 4
-type Member = Int where 0 <= it <= 2
-type Fund = Int where 0 <= it <= 3
-type Pick = Int where 0 <= it <= 15
-type Points = Int where 0 <= it <= 4
-type Usd = Decimal(2)
-type Money = Usd where 0 <= it <= 9.99
-type Limit = Usd where 0.01 <= it <= 3.99
-type Places = Int where 1 <= it <= 3
-type Gpa = Decimal(2) where 2.99 <= it <= 3.01
-type Major = art | law | music
-type County = kern | inyo | mono
-type Status = offered | accepted | declined | revoked
+pub type Student = Int where 0 <= it <= 4
+pub type Member = Int where 0 <= it <= 2
+pub type Fund = Int where 0 <= it <= 3
+pub type Pick = Int where 0 <= it <= 15
+pub type Points = Int where 0 <= it <= 4
+pub type Usd = Decimal(2)
+pub type Money = Usd where 0 <= it <= 9.99
+pub type Limit = Usd where 0.01 <= it <= 3.99
+pub type Places = Int where 1 <= it <= 3
+pub type Gpa = Decimal(2) where 2.99 <= it <= 3.01
+pub type Major = art | law | music
+pub type County = kern | inyo | mono
+pub type Status = offered | accepted | declined | revoked
 Status is Json
 
-data Profile { major: Major, county: County, gpa: Gpa? }
+pub data Profile { major: Major, county: County, gpa: Gpa? }
 
-type Majors = List<Major> where it.size <= 2
-type Counties = List<County> where it.size <= 2
-data Asked { majors: Majors = [], counties: Counties = [], min_gpa: Gpa? = none }
+pub type Majors = List<Major> where it.size <= 2
+pub type Counties = List<County> where it.size <= 2
+pub data Asked { majors: Majors = [], counties: Counties = [], min_gpa: Gpa? = none }
 
 // A PATCH keeps what it leaves out, so a none has to be sent.
 Profile is Json { writes_null = true }
 Asked is Json { writes_null = true }
 
-type Action =
+pub type Action =
   | apply(Student)
   | score(member: Member, student: Student, points: Points)
   | conflict(member: Member, student: Student)
@@ -57,13 +51,13 @@ type Action =
   | set_min_award(Fund, Limit?)
   | set_max_recipients(Fund, Places?)
 
-type Actions = List<Action> where it.size <= 20
+pub type Actions = List<Action> where it.size <= 20
 
 // ## The model
 
-data Record { name: Text, profile: Profile, cost: Usd, aid: Usd, is_withdrawn: Bool = false }
+pub data Record { name: Text, profile: Profile, cost: Usd, aid: Usd, is_withdrawn: Bool = false }
 
-data Gift {
+pub data Gift {
   donated: Usd,
   asked: Asked,
   max_award: Limit? = none,
@@ -71,9 +65,9 @@ data Gift {
   max_recipients: Places? = none,
 }
 
-data Held { student: Int, fund: Int, amount: Usd, status: Status }
+pub data Held { student: Int, fund: Int, amount: Usd, status: Status }
 
-data Model {
+pub data Model {
   students: List<Record>,
   funds: List<Gift>,
   applied: List<Int> = [],
@@ -84,15 +78,15 @@ data Model {
 
 fn Held.stands(self) -> Bool { @status is :offered | :accepted }
 
-fn Model.left_in(self, fund: Int) -> Usd {
+pub fn Model.left_in(self, fund: Int) -> Usd {
   @funds[fund].donated - @awards.filter(a => a.stands() and a.fund == fund).sum(a => a.amount)
 }
 
-fn Model.awarded(self, student: Int) -> Usd {
+pub fn Model.awarded(self, student: Int) -> Usd {
   @awards.filter(a => a.stands() and a.student == student).sum(a => a.amount)
 }
 
-fn Model.need_of(self, student: Int) -> Usd {
+pub fn Model.need_of(self, student: Int) -> Usd {
   max(@students[student].cost - @students[student].aid, 0) - @awarded(student)
 }
 
@@ -106,7 +100,7 @@ fn Model.tests_of(self, student: Int, fund: Int) -> List<Bool> {
   tests
 }
 
-fn Model.qualifies(self, student: Int, fund: Int) -> Bool {
+pub fn Model.qualifies(self, student: Int, fund: Int) -> Bool {
   not @tests_of(student, fund).has(false)
 }
 
@@ -114,15 +108,15 @@ fn Model.has_declined(self, student: Int, fund: Int) -> Bool {
   @awards.any(a => a.student == student and a.fund == fund and a.status == :declined)
 }
 
-const all_students = [0, 1, 2, 3, 4]
-const all_members = [0, 1, 2]
-const all_funds = [0, 1, 2, 3]
+pub const all_students = [0, 1, 2, 3, 4]
+pub const all_members = [0, 1, 2]
+pub const all_funds = [0, 1, 2, 3]
 
 fn Model.share(self, student: Int, fund: Int) -> Usd {
   @awards.filter(a => a.stands() and a.student == student and a.fund == fund).sum(a => a.amount)
 }
 
-fn Model.recipients(self, fund: Int) -> List<Int> {
+pub fn Model.recipients(self, fund: Int) -> List<Int> {
   all_students.filter(student => @share(student, fund) > 0)
 }
 
@@ -159,7 +153,7 @@ fn Model.is_sound(self) -> Bool {
     and @awards.all(a => not a.stands() or @qualifies(a.student, a.fund))
 }
 
-fn Model.counted(self, student: Int) -> List<Int> {
+pub fn Model.counted(self, student: Int) -> List<Int> {
   all_members
     .filter(member => not @conflicts.has((member, student)))
     .filter_map(member => @scores.get((member, student)))
@@ -167,13 +161,13 @@ fn Model.counted(self, student: Int) -> List<Int> {
 
 // Six times the mean is a whole number for up to three scores. The sort is stable, so ties stay in
 // the order of applying.
-fn Model.ranking(self) -> List<Int> {
+pub fn Model.ranking(self) -> List<Int> {
   @applied
     .filter(student => not @counted(student).is_empty())
     .sorted_by(student => -(@counted(student).sum() * 6 / @counted(student).size))
 }
 
-fn Model.stage(self, student: Int, fund: Int) -> Text {
+pub fn Model.stage(self, student: Int, fund: Int) -> Text {
   if not @applied.has(student) { return "not_applied" }
   if @has_declined(student, fund) { return "declined" }
   if not @ranking().has(student) { return "not_scored" }
@@ -232,7 +226,7 @@ fn Model.answer(edit self, at: Int, status: Status) -> Text {
 }
 
 // Returns the status that the server should reply with, or for a run, its body.
-fn Model.act(edit self, action: Action) -> Text {
+pub fn Model.act(edit self, action: Action) -> Text {
   match action {
     :apply(student) => {
       if @applied.has(student) { return "409" }
@@ -266,411 +260,4 @@ fn Model.act(edit self, action: Action) -> Text {
     :set_min_award(fund, least) => @correct(model => model.funds[fund].min_award = least)
     :set_max_recipients(fund, most) => @correct(model => model.funds[fund].max_recipients = most)
   }
-}
-
-// Points an answer at an award that exists. While there's none, it runs matching instead.
-fn Model.aim(self, action: Action) -> Action {
-  match action {
-    :accept(_) | :decline(_) | :revoke(_) if @awards.is_empty() => :run
-    :accept(pick) => :accept(pick % @awards.size)
-    :decline(pick) => :decline(pick % @awards.size)
-    :revoke(pick) => :revoke(pick % @awards.size)
-    else => action
-  }
-}
-
-// ## The server
-
-data Campus { students: List<Person>, members: List<Person> }
-
-fn Campus.send(self, model: Model, action: Action) -> Text {
-  reply = match action {
-    :apply(student) => @students[student].client.post("/applications", "\{}")
-    :score(member, student, points) => @members[member].score(@application_id(student), points)
-    :conflict(member, student) => @members[member].declare_conflict(@students[student])
-    :run => return run_match().body
-    :accept(at) => @students[model.awards[at].student].answer(@award_id(model, at), "accept")
-    :decline(at) => @students[model.awards[at].student].answer(@award_id(model, at), "decline")
-    :revoke(at) => admin().post("/awards/{@award_id(model, at)}/revoke", "")
-    :set_cost(student, cost) => @correct(student, "\{\"cost_of_attendance\":{cost}}")
-    :set_aid(student, aid) => @correct(student, "\{\"other_aid\":{aid}}")
-    :set_profile(student, profile) => @correct(student, json.encode(profile))
-    :set_withdrawn(student, is_withdrawn) => @correct(student, "\{\"withdrawn\":{is_withdrawn}}")
-    :set_donated(fund, donated) => set_term(fund, "donated", "{donated}")
-    :set_asked(fund, asked) => set_term(fund, "restrictions", json.encode(asked))
-    :set_max_award(fund, most) => set_term(fund, "max_award", json.encode(most))
-    :set_min_award(fund, least) => set_term(fund, "min_award", json.encode(least))
-    :set_max_recipients(fund, most) => set_term(fund, "max_recipients", json.encode(most))
-  }
-
-  "{reply.status()}"
-}
-
-fn set_term(fund: Int, member: Str, value: Str) -> Reply {
-  correct_fund(fund + 1, "\{\"{member}\":{value}}")
-}
-
-fn Campus.correct(self, student: Int, change: Str) -> Reply {
-  admin().patch("/students/{@students[student].id}", change)
-}
-
-// If the student hasn't applied, it's an id that no application has.
-fn Campus.application_id(self, student: Int) -> Int {
-  own = @students[student].client.get("/applications")
-  if own.int_at("items.size") == 0 { 0 } else { own.int_at("items.0.id") }
-}
-
-fn Campus.award_id(self, model: Model, at: Int) -> Int {
-  student = model.awards[at].student
-  @students[student].award(model.awards[..=at].count(a => a.student == student))
-}
-
-// ## What an officer is shown
-
-type Mean = Decimal(4)
-
-data AwardRow is Json { id: Int, student_id: Int, fund_id: Int, amount: Usd, status: Status }
-
-data FundRow is Json {
-  id: Int,
-  donated: Usd,
-  max_award: Limit?,
-  min_award: Limit?,
-  max_recipients: Places?,
-  balance: Usd,
-  recipients: Int,
-  restrictions: Asked,
-}
-
-data ApplicationRow is Json { student_id: Int, awarded: Usd, unmet_need: Usd }
-data ScoreRow is Json { member_id: Int, points: Int, counts: Bool }
-data RankRow is Json { place: Int, student_id: Int, score: Mean, scored_by: Int }
-data EligibleRow is Json { student_id: Int, unmet_need: Usd, stage: Text }
-
-data Books {
-  awards: List<AwardRow>,
-  funds: List<FundRow>,
-  unspent_funds: List<FundRow>,
-  applications: List<ApplicationRow>,
-  with_award: List<ApplicationRow>,
-  without_award: List<ApplicationRow>,
-  scores: List<ScoreRow>,
-  ranking: List<RankRow>,
-  eligible_by_fund: List<List<EligibleRow>>,
-}
-
-fn items<T: Json + Owned>(path: Str) -> List<T> {
-  json.decode<List<T>>(admin().get(path).json_at("items"))
-}
-
-fn shown_books() -> Books {
-  Books {
-    awards: items("/awards"),
-    funds: items("/funds"),
-    unspent_funds: items("/unspent-funds"),
-    applications: items("/applications"),
-    with_award: items("/applications?has_award=true"),
-    without_award: items("/applications?has_award=false"),
-    scores: items("/scores"),
-    ranking: items("/ranking"),
-    eligible_by_fund: all_funds.map(
-      fund => items<EligibleRow>("/funds/{fund + 1}/eligible-students")
-    ),
-  }
-}
-
-fn Campus.expected_books(self, model: Model) -> Books {
-  funds = all_funds.map(fund => {
-    Gift { donated, asked, max_award, min_award, max_recipients } = model.funds[fund]
-    FundRow {
-      id: fund + 1,
-      donated,
-      max_award,
-      min_award,
-      max_recipients,
-      balance: model.left_in(fund),
-      recipients: model.recipients(fund).size,
-      restrictions: asked,
-    }
-  })
-
-  applications = @expected_applications(model)
-  Books {
-    awards: @expected_awards(model),
-    funds,
-    unspent_funds: funds.filter(fund => fund.balance > 0),
-    applications,
-    with_award: applications.filter(application => application.awarded > 0),
-    without_award: applications.filter(application => application.awarded == 0),
-    scores: @expected_scores(model),
-    ranking: @expected_ranking(model),
-    eligible_by_fund: all_funds.map(fund => @expected_eligible(model, fund)),
-  }
-}
-
-fn Campus.expected_awards(self, model: Model) -> List<AwardRow> {
-  awards = List.filled_by(model.awards.size, at => {
-    Held { student, fund, amount, status } = model.awards[at]
-    student_id = @students[student].id
-    AwardRow { id: @award_id(model, at), student_id, fund_id: fund + 1, amount, status }
-  })
-
-  awards.sorted_by(award => award.id)
-}
-
-fn Campus.expected_applications(self, model: Model) -> List<ApplicationRow> {
-  model.applied.map(student => ApplicationRow {
-    student_id: @students[student].id,
-    awarded: model.awarded(student),
-    unmet_need: model.need_of(student),
-  })
-}
-
-fn Campus.expected_scores(self, model: Model) -> List<ScoreRow> {
-  model.applied.flat_map(student => all_members.filter_map(member => {
-    points = try model.scores.get((member, student))
-    counts = not model.conflicts.has((member, student))
-    ScoreRow { member_id: @members[member].id, points, counts }
-  }))
-}
-
-fn Campus.expected_ranking(self, model: Model) -> List<RankRow> {
-  ranking = model.ranking()
-  List.filled_by(ranking.size, at => {
-    counted = model.counted(ranking[at])
-    score = Mean.from_ratio(counted.sum(), counted.size, :half_up) else panic("a mean fits")
-    RankRow { place: at + 1, student_id: @students[ranking[at]].id, score, scored_by: counted.size }
-  })
-}
-
-fn Campus.expected_eligible(self, model: Model, fund: Int) -> List<EligibleRow> {
-  all_students
-    .filter(student => not model.students[student].is_withdrawn)
-    .filter(student => model.qualifies(student, fund) and model.need_of(student) > 0)
-    .map(student => EligibleRow {
-      student_id: @students[student].id,
-      unmet_need: model.need_of(student),
-      stage: model.stage(student, fund),
-    })
-}
-
-// ## Tests
-
-fn Campus.take_steps(self, edit model: Model, actions: [Action]) {
-  for action in actions {
-    aimed = model.aim(action)
-    reply = @send(model, aimed)
-    expect reply == model.act(aimed)
-  }
-}
-
-// Compares the books after each action too.
-fn Campus.play(self, edit model: Model, actions: [Action]) {
-  for action in actions {
-    @take_steps(edit model, [action])
-    expect shown_books() == @expected_books(model)
-  }
-}
-
-fn setting(fund: Fund, limits: (Limit?, Limit?, Places?)) -> List<Action> {
-  (most, least, places) = limits
-  [:set_max_award(fund, most), :set_min_award(fund, least), :set_max_recipients(fund, places)]
-}
-
-fn record(name: Str, major: Major, county: County, gpa: Gpa?, aid: Usd) -> Record {
-  Record { name, profile: Profile { major, county, gpa }, cost: 5.25, aid }
-}
-
-// There's less money than need, and the oldest fund is the least restricted. Cy, Ann and Bo have
-// applied in that order and are tied, Di is waiting for a score, and Ed hasn't applied.
-fn open_campus() -> (Campus, Model) {
-  var model = Model {
-    students: [
-      record("ann", :law, :kern, 3.00, 0),
-      record("bo", :art, :kern, none, 2.01),
-      record("cy", :law, :inyo, 3.01, 0.99),
-      record("di", :law, :kern, 2.99, 1.5),
-      record("ed", :music, :kern, 3.01, 0.1),
-    ],
-    funds: [
-      Gift { donated: 4.5, asked: Asked {} },
-      Gift { donated: 2.07, asked: Asked { majors: [:law] } },
-      Gift { donated: 6.33, asked: Asked { counties: [:kern], min_gpa: 3.00 } },
-      Gift { donated: 1.1, asked: Asked { counties: [:inyo, :kern] } },
-    ],
-  }
-
-  campus = Campus {
-    students: model.students.map(
-      student => enroll(student.name, "{student.cost}", "{student.aid}")
-    ),
-    members: ["max", "mia", "mo"].map(name => add_account(name, "committee")),
-  }
-
-  for i, student in model.students { _ = campus.correct(i, json.encode(student.profile)) }
-  for fund in model.funds { _ = add_fund("{fund.donated}", json.encode(fund.asked)) }
-
-  applying: List<Action> = [:apply(2), :apply(0), :apply(1), :apply(3)]
-  for action in applying + [:score(0, 0, 2), :score(1, 1, 2), :score(2, 2, 2)] {
-    expect campus.send(model, action) == model.act(action)
-  }
-
-  (campus, model)
-}
-
-test "the server agrees with a plain model" (before: Actions, after: Actions) {
-  set_time_limit(5m)
-  with_server(() => {
-    var (campus, model) = open_campus()
-    campus.play(edit model, before + [:run] + after + [:run])
-  })
-}
-
-// Few series of actions set several limits before the money has gone, so here each fund starts with
-// its own.
-test "the server agrees with a plain model when the funds start with limits" (
-  limits: [(Limit?, Limit?, Places?); 4],
-  actions: Actions,
-) {
-  set_time_limit(5m)
-  with_server(() => {
-    var (campus, model) = open_campus()
-    for fund in all_funds { campus.play(edit model, setting(fund, limits[fund])) }
-    campus.play(edit model, [:run, :apply(4), :score(0, 3, 4), :score(0, 4, 3)])
-    campus.play(edit model, actions + [:run])
-  })
-}
-
-// Whether a run offers a withdrawn student anything once they're back. It's then undone.
-fn is_offered_alone(student_id: Int) -> Bool {
-  _ = admin().patch("/students/{student_id}", `{"withdrawn":false}`)
-  offers = run_match().int_at("offers")
-  for award in items<AwardRow>("/awards?student_id={student_id}").last_items(offers) {
-    _ = admin().post("/awards/{award.id}/revoke", "")
-  }
-
-  _ = admin().patch("/students/{student_id}", `{"withdrawn":true}`)
-  offers > 0
-}
-
-// This asks matching itself, since the model's stages could share a mistake with the report.
-test "a student is ready just if a run with no other student or money makes them an offer" (
-  limits: [(Limit?, Limit?, Places?); 4],
-  actions: Actions,
-) {
-  set_time_limit(5m)
-  limited_funds = each(0, 4)
-  with_server(() => {
-    var (campus, model) = open_campus()
-    for fund in 0..limited_funds { campus.take_steps(edit model, setting(fund, limits[fund])) }
-    campus.take_steps(edit model, [:run, :score(0, 3, 4)])
-    campus.take_steps(edit model, actions)
-
-    Books { funds, eligible_by_fund, .. } = shown_books()
-    for student in campus.students { _ = student.correct(`{"withdrawn":true}`) }
-    for fund in all_funds {
-      for at, row in funds {
-        _ = set_term(at, "donated", "{row.donated - if at == fund { 0 } else { row.balance }}")
-      }
-
-      for row in eligible_by_fund[fund] {
-        expect (row.stage == "ready") == is_offered_alone(row.student_id)
-      }
-    }
-  })
-}
-
-// Whether `replies` and `books` are what the two actions give, if they're taken in this order.
-fn Campus.is_explained_by(
-  self,
-  model: Model,
-  actions: [Action],
-  replies: [Text],
-  books: Books,
-) -> Bool {
-  var after = copy model
-  actions.map(action => after.act(action)) == replies and @expected_books(after) == books
-}
-
-test "an action that races matching ends as if one of them came first" (
-  before: Actions,
-  action: Action,
-  lag: Lag,
-) {
-  set_time_limit(5m)
-  with_server(() => {
-    var (campus, model) = open_campus()
-    campus.play(edit model, before)
-    racing: List<Action> = [:run, model.aim(action)]
-    replies = tasks.map_index(2, i => after_lag(lag * i, () => campus.send(model, racing[i])))
-
-    books = shown_books()
-    expect campus.is_explained_by(model, racing, replies, books)
-      or campus.is_explained_by(model, racing.reversed(), replies.reversed(), books)
-  })
-}
-
-// A conflict can raise a mean, lower it or leave no score, and so move money to or from anyone.
-test "a conflict that's on record before a run's awards are, comes before that run" (
-  before: Actions,
-  pick: Pick,
-) {
-  set_time_limit(5m)
-  lag = each(0, 30, 60, 80)
-  with_server(() => {
-    var (campus, model) = open_campus()
-
-    // The money is left for the run that's raced.
-    campus.play(edit model, before.filter(action => action is :apply(_) | :score(_, _, _)))
-    (member, student) = model.scores.keys()[pick % model.scores.size]
-    racing: List<Action> = [:conflict(member, student), :run]
-
-    (matched, (declared, shown)) = tasks.all(
-      () => campus.send(model, :run),
-      () => after_lag(lag, () => (campus.send(model, racing[0]), items<AwardRow>("/awards"))),
-    )
-
-    books = shown_books()
-    expect campus.is_explained_by(model, racing, [declared, matched], books)
-      or (shown == books.awards
-        and campus.is_explained_by(model, racing.reversed(), [matched, declared], books))
-  })
-}
-
-type Picks = List<Pick> where 1 <= it.size <= 20
-
-// If an answer got in first, the run would start again, and so could be kept from ever finishing.
-fn expect_answers_to_wait(seconds: Int, picks: Picks) {
-  with_server(() => {
-    var (campus, model) = open_campus()
-    campus.take_steps(edit model, [:run, :apply(4), :score(0, 3, 4), :score(0, 4, 3)])
-
-    // Each award has one answer, however often it's sent, so their order doesn't matter.
-    answers: List<Action> = picks.map(pick => {
-      at = pick % model.awards.size
-      kinds: List<Action> = [:decline(at), :accept(at), :revoke(at)]
-      kinds[(at + picks[0]) % 3]
-    })
-
-    (_, matched, answered) = tasks.all(
-      () => hold_up_runs(seconds),
-      () => after_lag(100, () => campus.send(model, :run)),
-      () => {
-        wait(1s)
-        tasks.map(answers, answer => campus.send(model, answer))
-      },
-    )
-
-    expect campus.is_explained_by(model, [:run] + answers, [matched] + answered, shown_books())
-  })
-}
-
-test "answers wait for a run that's under way, and none is lost" (picks: Picks) {
-  set_time_limit(5m)
-  expect_answers_to_wait(3, picks)
-}
-
-test "answers wait for a run that takes nearly all of its time" {
-  set_time_limit(5m)
-  expect_answers_to_wait(280, [each(0, 1, 2), 0, 1, 2, 3, 4, 5, 6, 7, 8, 9, 10, 11, 12, 13, 14, 15])
 }
