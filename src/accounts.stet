@@ -6,11 +6,11 @@ import server/auth
 import server/db { Page, Tx }
 import server/http { Created }
 import server/row
-import server/verbs { Verbs }
 import ./access { Officer, Role }
 import ./inputs { Name, Paging }
+import ./routes { Routes }
 
-pub fn add_routes(edit router: access.Router) {
+pub fn add_routes(edit router: any Routes of access.Bearer) {
   router.read("GET /accounts", list_accounts)
   router.change("POST /accounts", add_account)
 

@@ -5,13 +5,13 @@ import sql { Row }
 import server/db { Page, Tx }
 import server/http { Created }
 import server/row_ids { Id }
-import server/verbs { Verbs }
 import ./access { Applications, Student, User }
 import ./inputs { Paging }
 import ./ledger
 import ./money { Usd }
+import ./routes { Routes }
 
-pub fn add_routes(edit router: access.Router) {
+pub fn add_routes(edit router: any Routes of access.Bearer) {
   router.read("GET /applications", list_applications)
   router.change("POST /applications", apply)
 }

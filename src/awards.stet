@@ -4,21 +4,17 @@ import json { Json }
 import sql { Row }
 import server/db { Db, Page, Tx }
 import server/http
-import server/verbs { Verbs }
 import ./access { Awards, Officer, Student, Table, User }
 import ./inputs { Paging }
 import ./money { Usd }
+import ./routes { Routes }
 import ./turns
 
-pub fn add_routes(edit router: access.Router) {
+pub fn add_routes(edit router: any Routes of access.Bearer) {
   router.read("GET /awards", list_awards)
-
-  // An answer may have to wait for a run, and for others that were waiting before it.
-  router.with(http.Options { time_limit: 30m }, group => {
-    turns.change(edit group, :answer, "POST /awards/:id/accept", accept)
-    turns.change(edit group, :answer, "POST /awards/:id/decline", decline)
-    turns.change(edit group, :answer, "POST /awards/:id/revoke", revoke)
-  })
+  turns.change(edit router, :answer, "POST /awards/:id/accept", accept)
+  turns.change(edit router, :answer, "POST /awards/:id/decline", decline)
+  turns.change(edit router, :answer, "POST /awards/:id/revoke", revoke)
 }
 
 type Status = offered | accepted | declined | revoked

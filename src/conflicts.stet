@@ -3,11 +3,11 @@ import error
 import json { Json }
 import sql { Row }
 import server/db { Page, Tx }
-import server/verbs { Verbs }
 import ./access { Member, User }
 import ./inputs { Paging }
+import ./routes { Routes }
 
-pub fn add_routes(edit router: access.Router) {
+pub fn add_routes(edit router: any Routes of access.Bearer) {
   router.read("GET /conflicts", list_conflicts)
   router.change("PUT /students/:id/conflict", declare)
 }

@@ -5,15 +5,15 @@ import sql { Row }
 import server/db { Page, Tx }
 import server/http { Created }
 import server/row
-import server/verbs { Verbs }
 import ./access { Officer }
 import ./inputs { Name, Paging }
 import ./ledger { Fund }
 import ./limits { Headcount }
 import ./money { Amount, PositiveAmount }
 import ./restrictions
+import ./routes { Routes }
 
-pub fn add_routes(edit router: access.Router) {
+pub fn add_routes(edit router: any Routes of access.Bearer) {
   router.read("GET /funds", list_funds)
   router.query("GET /funds/:id", find_fund)
   router.change("POST /funds", add_fund)

@@ -3,6 +3,7 @@
 
 import cores
 import keys
+import runs
 import settings
 import system
 import server/config
@@ -18,11 +19,12 @@ import ./funds
 import ./matching
 import ./reports
 import ./requests
+import ./routes { Routes }
 import ./scores
 import ./students
 import ./turns
 
-fn add_routes(edit router: access.Router) {
+fn add_routes(edit router: any Routes of access.Bearer) {
   accounts.add_routes(edit router)
   funds.add_routes(edit router)
   students.add_routes(edit router)
@@ -32,7 +34,6 @@ fn add_routes(edit router: access.Router) {
   matching.add_routes(edit router)
   awards.add_routes(edit router)
   reports.add_routes(edit router)
-  router.health("/healthz", () => true)
 }
 
 // HOSTS lists the names that the server answers to, and DATABASE_URL names the database.
@@ -55,24 +56,29 @@ pub fn main() {
   // Transactions behave as if they ran one at a time, across all copies of the server. So what a
   // handler has checked is still true when it commits.
   var opened = db.open_from_settings(db.all_serializable())
-
-  // If a matching run keeps losing to corrections or conflicts, those wait while it runs alone. By
-  // default, a large run would be too slow to get that turn.
-  opened.max_write_pause = matching.longest_run
+  opened.max_write_pause = turns.longest_write_pause
   opened.migrate<database.Migrations>()
 
   // Up to four cores serve requests. They share what's created above, and the database's
   // connections. Each has its own copy of anything that's created inside this call.
   cores.each(config.core_count(port), _ => {
     with Db = opened {
+      // This first pass serves nothing, and only learns what each route takes. It names the
+      // handlers, so it needs a scope as `http.serve` has.
+      var strict = requests.Strict.new()
+      runs.scope(() => add_routes(edit strict))
+
       http.serve(
         host,
         port,
         http_config,
         request => access.sign_in(request, admin_token),
         http.json_errors,
-        add_routes,
-        order: requests.Strict {},
+        router => {
+          add_routes(edit router)
+          router.health("/healthz", () => true)
+        },
+        order: strict,
       )
     }
   })

@@ -2,7 +2,6 @@
 import json { Json }
 import sql { Row }
 import server/db { Db, Tx }
-import server/http
 import server/row
 import ./access { Awards, Officer }
 import ./allocation { Applicant, Fund }
@@ -10,17 +9,12 @@ import ./award_ids { Numbered }
 import ./ledger
 import ./money { Usd }
 import ./plan
+import ./routes { Routes }
 import ./scores
 import ./turns
 
-// A run may compare every applicant with every fund, which takes seconds at a large university.
-pub const longest_run = 60s
-
-pub fn add_routes(edit router: access.Router) {
-  // A run holds every fund at once, and one with the most labels takes about 450 KB.
-  router.with(http.Options { cpu: longest_run, memory: 1 << 30, time_limit: 5m }, group => {
-    turns.change(edit group, :run, "POST /matching", run_matching)
-  })
+pub fn add_routes(edit router: any Routes of access.Bearer) {
+  turns.change(edit router, :run, "POST /matching", run_matching)
 }
 
 // `unscored` is how many applicants in the round were left out for having no score that counts.

@@ -3,15 +3,15 @@ import error
 import json { Json }
 import sql { Row }
 import server/db { Page, Tx }
-import server/verbs { Verbs }
 import ./access { Officer }
 import ./inputs { Paging }
 import ./ledger
 import ./limits { Limits }
 import ./money { Usd }
 import ./restrictions { Restrictions }
+import ./routes { Routes }
 
-pub fn add_routes(edit router: access.Router) {
+pub fn add_routes(edit router: any Routes of access.Bearer) {
   router.read("GET /unspent-funds", list_unspent_funds)
   router.query("GET /funds/:id/eligible-students", list_eligible_students)
 }

@@ -1,38 +1,29 @@
 // A request is carried out whole, or refused. The library refuses an unknown field in a body that a
-// handler reads, but would pass over a body or a name in the query that it doesn't read. So here a
-// route takes neither unless it's listed.
+// handler reads, but would pass over a body or a name in the query that it doesn't read. So those
+// are refused here.
 import error
 import json { Json }
 import url
 import server/http
 import ./access { Bearer }
+import ./routes { Routes, Takes }
 
 // The largest body is a fund with 400 labels, all of whose characters are escaped.
 pub const max_body = 512 << 10
 
-table takes_name(route: Str, name: Str) -> Bool {
-  "GET /accounts" or "GET /students"   | "after" or "limit"                => true
-  "GET /funds" or "GET /unspent-funds" | "after" or "limit"                => true
-  "GET /funds/:id/eligible-students"   | "after" or "limit"                => true
-  "GET /scores" or "GET /ranking"      | "after" or "limit"                => true
-  "GET /conflicts"                     | "after" or "limit"                => true
-  "GET /applications"                  | "after" or "limit" or "has_award" => true
-  "GET /awards"                        | "after" or "limit" or "student_id" or "fund_id" => true
-  _                                    | _                                 => false
-}
-
-table takes_body(route: Str) -> Bool {
-  "POST /accounts"                          => true
-  "POST /funds" or "PATCH /funds/:id"       => true
-  "POST /students" or "PATCH /students/:id" => true
-  "POST /applications" or "PUT /applications/:id/score" => true
-  else                                      => false
-}
-
 data EmptyObject is Json {}
 
 // Every request but a health check comes here before its route.
-pub data Strict {}
+pub type Strict { takes: Map<Text, Takes> }
+
+pub fn Strict.new() -> Strict { Strict { takes: Map() } }
+
+pub Strict is Routes {
+  Id = Bearer
+  fn add(edit self, route: Str, takes: Takes, _serve: fn(edit access.Router)) {
+    @takes[route] = takes
+  }
+}
 
 pub Strict is http.Order<Bearer> {
   fn answer(
@@ -46,17 +37,19 @@ pub Strict is http.Order<Bearer> {
     arrived.read_body(steps, max_body)
 
     method = if found.method == "HEAD" { "GET" } else { found.method }
-    route = "{method} {arrived.pattern(found)}"
-    refuse_unknown_names(route, arrived.request().target())
-    if not takes_body(route) { refuse_any_content(arrived.body()) }
+
+    // A route that was added straight to the router takes nothing.
+    takes = @takes.get("{method} {arrived.pattern(found)}") else Takes {}
+    refuse_unknown_names(takes.query_names, arrived.request().target())
+    if not takes.has_body { refuse_any_content(arrived.body()) }
     arrived.run(steps, found)
   }
 }
 
-fn refuse_unknown_names(route: Str, target: Str) {
+fn refuse_unknown_names(known: [Text], target: Str) {
   (_, query) = target.cut('?')
   for param in url.parse_query(query else return) {
-    if not takes_name(route, param.name) {
+    if not known.has(param.name) {
       refusal = error.bad_request("isn't a name that this route takes", code: "unknown_name")
       fail error.with_field(refusal, param.name)
     }

@@ -3,13 +3,13 @@ import error
 import json { Json }
 import sql { Row }
 import server/db { Page, Tx }
-import server/verbs { Verbs }
 import ./access { Member, Officer, User }
 import ./bookmarks { Bookmark }
 import ./conflicts
 import ./inputs { Paging }
+import ./routes { Routes }
 
-pub fn add_routes(edit router: access.Router) {
+pub fn add_routes(edit router: any Routes of access.Bearer) {
   router.read("GET /scores", list_scores)
   router.change("PUT /applications/:id/score", set_score)
   router.read("GET /ranking", list_ranking)

@@ -6,14 +6,14 @@ import sql { Row }
 import server/db { Page, Tx }
 import server/http { Created }
 import server/row_ids { Id }
-import server/verbs { Verbs }
 import ./access { Officer, Students, User }
 import ./accounts
 import ./inputs { Name, Paging }
 import ./money { Amount, Usd }
 import ./restrictions { Gpa, Label, stored_label }
+import ./routes { Routes }
 
-pub fn add_routes(edit router: access.Router) {
+pub fn add_routes(edit router: any Routes of access.Bearer) {
   router.read("GET /students", list_students)
   router.query("GET /students/:id", find_student)
   router.change("POST /students", add_student)

@@ -12,6 +12,7 @@ import server/repeats
 import server/row_ids
 import server/verbs { Caller }
 import ./access { Bearer }
+import ./routes { Named, Routes }
 
 // A turn takes two connections, and the library keeps two more from transactions.
 pub const least_connections = 4
@@ -19,22 +20,54 @@ pub const least_connections = 4
 // A run goes alone, and answers can go together. Those that wait are let in in the order they came.
 pub type Turn = run | answer
 
+// ## How long each may take
+
+// This includes a run's wait for its turn.
+const run_time_limit = 5m
+
+// An answer may have to wait for the run that's under way, and for others that were sent before it.
+const answer_time_limit = run_time_limit * 6
+
+// How long a run may compute without a wait. It may compare every applicant with every fund, which
+// takes seconds at a large university. This is the most that the library allows.
+const run_cpu_limit = 60s
+
+// Corrections and conflicts take no turn. If a run keeps losing to them, the library pauses them
+// for up to this long while it runs alone. A run whose tries take longer gets no such pause, so the
+// default is too short for a large one.
+pub const longest_write_pause = 60s
+
+fn Turn.options(self) -> http.Options {
+  match self {
+    // A run holds every fund at once, and one with the most labels takes about 450 KB.
+    :run => http.Options { time_limit: run_time_limit, cpu: run_cpu_limit, memory: 1 << 30 }
+    :answer => http.Options { time_limit: answer_time_limit }
+  }
+}
+
+// ## Taking a turn
+
 // Adds a route as `router.change` does, whose transaction only begins once it has its turn.
-pub inline fn change<W: Caller<Bearer>, A: record of Input, R: row_ids.Searchable + verbs.Outcome of db.Recorded>(
-  edit router: access.Router,
+pub inline fn change<W: Caller<Bearer>, A: record of Input + Named, R: row_ids.Searchable + verbs.Outcome of db.Recorded>(
+  edit router: any Routes of Bearer,
   turn: Turn,
   route: Route<W, A>,
   handler: pure fn(W, edit Tx, ..A) -> R fails error.Error allowing marks.InTx,
 ) {
   from handler
 
-  router.writes(route.planned, call => {
-    key = repeats.key_sent(call)
-    in_turn(turn, () => {
-      verbs.change_once<access.Router, W, A, R, error.Error>(call, key, :optional, (caller, tx) => {
-        handler(caller, edit tx, ..call.inputs<A>())
+  router.add(route.planned.text(), routes.taken_by<A>(), served => {
+    served.with(turn.options(), group => group.writes(route.planned, call => {
+      key = repeats.key_sent(call)
+      in_turn(turn, () => {
+        verbs.change_once<access.Router, W, A, R, error.Error>(
+          call,
+          key,
+          :optional,
+          (caller, tx) => { handler(caller, edit tx, ..call.inputs<A>()) },
+        )
       })
-    })
+    }))
   })
 }
 
