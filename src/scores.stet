@@ -18,7 +18,7 @@ pub fn add_routes(edit router: any Routes of access.Bearer) {
 data Score is Json, Row { application_id: Int, member_id: Int, points: Int, counts: Bool }
 
 fn list_scores(user: User, paging: Paging) -> Page<Score> {
-  Bookmark { reached, wanted } = bookmarks.read(paging)
+  Bookmark { last_key: last_application_id, wanted } = bookmarks.read(paging)
 
   // The subqueries go an application at a time. For a join, Postgres may read every score.
   rows: sql.Rows<Score> = """
@@ -28,7 +28,7 @@ fn list_scores(user: User, paging: Paging) -> Page<Score> {
     from {access.applications_seen_by(user)}
     cross join lateral (select member_id, points from {access.scores_seen_by(user)}
       where score.student_id = application.student_id order by member_id) given
-    where application.id >= {reached else 0}
+    where application.id >= {last_application_id else 0}
     """
   page = db.page<Score>(rows, "application_id, member_id", wanted)
   bookmarks.marked(page, last => last.application_id)
@@ -82,8 +82,8 @@ pub fn standings(officer: Officer, skipped: Int = 0, most: Int? = none) -> sql.R
 }
 
 fn list_ranking(officer: Officer, paging: Paging) -> Page<Standing> {
-  Bookmark { reached, wanted } = bookmarks.read(paging)
-  rows = match reached {
+  Bookmark { last_key: last_place, wanted } = bookmarks.read(paging)
+  rows = match last_place {
     // One more than the page shows says whether there's another.
     some(place) => standings(officer, skipped: place, most: wanted.limit + 1)
     none => standings(officer)
