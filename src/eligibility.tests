@@ -8,15 +8,16 @@ import ./helpers {
   Person, add_account, add_fund, admin, awards, correct_fund, enroll, new_award, refusal_of,
   run_match, save_rows, test_keys, with_server,
 }
-import ./restrictions { Gpa, Label, Profile, Typed, stored_label }
+import ./restrictions { Gpa, Label, Profile, Restrictions, RestrictionsInput, stored_label }
 
 with scenarios, Keys, keys.KeyChecks = test_keys()
 
 data Details is Json { major: Label, county: Label, gpa: Gpa? }
 
-fn Details.meets(self, asked: Typed) -> Bool {
+fn Details.meets(self, asked: RestrictionsInput) -> Bool {
   profile = Profile { major: stored_label(@major), county: stored_label(@county), gpa: @gpa }
-  asked.as_stored().admit(profile)
+  RestrictionsInput { majors, counties, min_gpa } = asked.as_stored()
+  Restrictions { majors, counties, min_gpa }.admit(profile)
 }
 
 // Ann has been scored, and needs far more than these tests' funds have.
@@ -27,7 +28,7 @@ fn scored_student(details: Details) -> Person {
   ann
 }
 
-fn expect_one_answer(details: Details, all_asked: [Typed]) {
+fn expect_one_answer(details: Details, all_asked: [RestrictionsInput]) {
   ann = scored_student(details)
   var expected = List<Text>(), matched = List<Text>()
   for asked in all_asked {
@@ -54,10 +55,12 @@ test "matching, the database and the report agree on every mix of restrictions" 
   set_time_limit(5m)
   lists: List<List<Label>> = [[], ["york"], ["kent", "york"]]
   minimums: List<Gpa?> = [none, 0.00, 3.00]
-  var all_asked = List<Typed>()
+  var all_asked = List<RestrictionsInput>()
   for majors in lists {
     for counties in lists {
-      for min_gpa in minimums { all_asked.push(Typed { majors, counties, min_gpa }) }
+      for min_gpa in minimums {
+        all_asked.push(RestrictionsInput { majors, counties, min_gpa })
+      }
     }
   }
 
@@ -94,7 +97,10 @@ test "matching, the database and the report agree on awkward labels" {
     ("san luis", "san\u{200b}luis", false),
   )
   details = Details { major: own, county: own, gpa: none }
-  all_asked = [Typed { majors: [asked] }, Typed { counties: ["kern", asked] }]
+  all_asked = [
+    RestrictionsInput { majors: [asked] },
+    RestrictionsInput { counties: ["kern", asked] },
+  ]
   expect all_asked.all(restrictions => details.meets(restrictions) == is_same)
   with_server(() => expect_one_answer(details, all_asked))
 }
@@ -121,9 +127,13 @@ test "matching, the database and the report agree on any labels" (
     }
 
     expect_one_answer(details, [
-      Typed { majors: [other], min_gpa },
-      Typed { majors: [other, details.major], counties: [details.county, other], min_gpa },
-      Typed { counties: [other] },
+      RestrictionsInput { majors: [other], min_gpa },
+      RestrictionsInput {
+        majors: [other, details.major],
+        counties: [details.county, other],
+        min_gpa,
+      },
+      RestrictionsInput { counties: [other] },
     ])
   })
 }

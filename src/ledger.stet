@@ -1,29 +1,30 @@
 // What's left in each fund, and what each student still needs. Neither is stored. Both are worked
 // out from the awards that stand, so an award that ends gives back exactly its amount, once.
+import format { Flat }
 import json { Json }
 import sql { Row }
 import server/row_ids { Id }
 import ./access { Awards, Funds, Officer, Students, User }
+import ./limits { Limits }
 import ./money { Usd }
 import ./restrictions { Profile, Restrictions }
 
-pub data Fund {
+// A fund as an officer is shown it.
+pub data FundSummary {
   id: Id<Funds>,
   name: Text,
   donated: Usd,
-  max_award: Usd?,
-  min_award: Usd?,
-  max_recipients: Int?,
+  limits: Flat<Limits>,
   balance: Usd,
   recipients: Int,
   restrictions: Restrictions,
 }
 
-pub Fund is Json
-pub Fund is Row
-pub Fund is row_ids.Searchable { skip restrictions }
+pub FundSummary is Json
+pub FundSummary is Row
+pub FundSummary is row_ids.Searchable { skip restrictions }
 
-pub fn funds(officer: Officer) -> sql.Rows<Fund> {
+pub fn funds(officer: Officer) -> sql.Rows<FundSummary> {
   """
     select id, name, donated, max_award, min_award, max_recipients, majors, counties, min_gpa,
       donated - (select coalesce(sum(award.amount), 0) from {access.standing_awards(officer)}

@@ -1,4 +1,5 @@
 // What a donor allows of the size and the number of a fund's awards.
+import json { Json }
 import sql { Row }
 import ./money { PositiveAmount, Usd }
 
@@ -10,7 +11,14 @@ pub data Limits {
   max_recipients: Headcount? = none,
 }
 
+pub Limits is Json
 pub Limits is Row
+
+// An officer can only set limits that pass this. It isn't a rule of the type, so that what's proved
+// of matching holds for any limits.
+pub fn Limits.are_in_order(self) -> Bool {
+  (@min_award else return true) <= (@max_award else return true)
+}
 
 // The smallest offer that a fund can make, which is a cent unless it has a minimum.
 pub spec fn least_cents(limits: Limits) -> Int {

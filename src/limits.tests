@@ -78,6 +78,16 @@ test "a bad limit is refused, and so is a minimum that would end up above the ma
   })
 }
 
+test "a bad limit is the fault that's named, if it comes before another" {
+  with_server(() => {
+    expect post_fund("900", `"max_award":0,"colour":"red"`).text_at("field") == "max_award"
+
+    // A correction is read in the order of the fund's own members.
+    id = add_limited_fund("900", `"max_award":500`)
+    expect correct_fund(id, `{"max_award":0,"restrictions":null}`).text_at("field") == "max_award"
+  })
+}
+
 test "two corrections at once can't put the minimum above the maximum" {
   with_server(() => {
     id = add_fund("900")

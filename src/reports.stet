@@ -16,8 +16,8 @@ pub fn add_routes(edit router: any Routes of access.Bearer) {
   router.query("GET /funds/:id/eligible-students", list_eligible_students)
 }
 
-fn list_unspent_funds(officer: Officer, paging: Paging) -> Page<ledger.Fund> {
-  db.page<ledger.Fund>(ledger.funds(officer).where("balance > 0"), "id", paging.page())
+fn list_unspent_funds(officer: Officer, paging: Paging) -> Page<ledger.FundSummary> {
+  db.page<ledger.FundSummary>(ledger.funds(officer).where("balance > 0"), "id", paging.page())
 }
 
 // `ready` if matching can offer a student this fund's money, and otherwise why it can't.

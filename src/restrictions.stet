@@ -30,13 +30,13 @@ pub data Restrictions { majors: List<Text> = [], counties: List<Text> = [], min_
 pub Restrictions is Json
 pub Restrictions is Row
 
-// Restrictions as an officer types them.
-pub data Typed { majors: Labels = [], counties: Labels = [], min_gpa: Gpa? = none }
-pub Typed is Json
-pub Typed is Row
+// The same three restrictions, as a request may give them. Each label and each list is checked.
+pub data RestrictionsInput { majors: Labels = [], counties: Labels = [], min_gpa: Gpa? = none }
+pub RestrictionsInput is Json
+pub RestrictionsInput is Row
 
-pub fn Typed.as_stored(self) -> Restrictions {
-  Restrictions {
+pub fn RestrictionsInput.as_stored(self) -> RestrictionsInput {
+  RestrictionsInput {
     majors: @majors.map(major => stored_label(major)),
     counties: @counties.map(county => stored_label(county)),
     min_gpa: @min_gpa,
